@@ -1,0 +1,78 @@
+// The list of stops, with their counts and the load between each and the next.
+import extra/term_ui as ui
+import extra/tui { Frame, Style }
+import ./app { App }
+import ./drawing { bad, bar, muted, plain, put_right, selected_if, strong, widest, window }
+
+const name_width = 24
+
+pub fn handle_keys(edit state: App) {
+  stop_count = state.route.stops.size
+  if ui.is_pressed(:char('a'), help: "add stop") {
+    state.ask(:new_stop(min(state.row + 1, stop_count)))
+  }
+
+  if stop_count == 0 { return }
+  if ui.is_pressed(:char('i')) { state.ask(:new_stop(state.row)) }
+  if ui.is_pressed(:char('r'), help: "rename") {
+    state.ask(:name, state.route.stops[state.row].name)
+  }
+
+  if ui.is_pressed(:char('d'), help: "delete") { state.remove_stop() }
+  if ui.is_pressed(:enter) { state.ask(:count) }
+  for digit in "0123456789".chars {
+    if ui.is_pressed(:char(digit)) { state.ask(:count, "{digit}") }
+  }
+}
+
+pub fn draw(edit frame: Frame, state: App) {
+  stops = state.route.stops
+  if stops.is_empty() {
+    return frame.put(0, 0, "Press a to add the route's first stop.", plain)
+  }
+
+  loads = state.route.loads()
+  peak = loads.max() else 0
+  (total_on, total_off) = (stops.sum(stop => stop.on), stops.sum(stop => stop.off))
+  width = max(widest([total_on, total_off]) + 3, 7)
+  name_at = widest([stops.size]) + 1
+  on_end = name_at + name_width + width
+  (off_end, load_end) = (on_end + width, on_end + 2 * width)
+
+  frame.put(name_at, 0, "Stop", muted)
+  put_right(edit frame, on_end, 0, "On ", muted)
+  put_right(edit frame, off_end, 0, "Off ", muted)
+  frame.put(load_end - 4, 0, "Load to the next stop", muted)
+
+  (first, end) = window(stops.size, state.row, frame.rows - 2)
+  for at in first..end {
+    (stop, load, y, is_selected) = (stops[at], loads[at], at - first + 1, at == state.row)
+    put_right(edit frame, name_at - 1, y, "{at + 1}", muted)
+    frame.put(name_at, y, tui.truncate(stop.name, name_width), Style { bold: is_selected })
+    put_right(
+      edit frame,
+      on_end,
+      y,
+      " {stop.on} ",
+      selected_if(is_selected and state.side is :on, plain),
+    )
+    put_right(
+      edit frame,
+      off_end,
+      y,
+      " {stop.off} ",
+      selected_if(is_selected and state.side is :off, plain),
+    )
+    if at + 1 == stops.size { continue }
+
+    put_right(edit frame, load_end, y, "{load}", if load < 0 { bad } else { plain })
+    frame.put(load_end + 1, y, bar(load, peak, frame.columns - load_end - 1), Style {
+      color: :blue,
+    })
+  }
+
+  totals_y = end - first + 1
+  frame.put(name_at, totals_y, "All {stops.size.with_noun("stop", "stops")}", strong)
+  put_right(edit frame, on_end, totals_y, "{total_on} ", strong)
+  put_right(edit frame, off_end, totals_y, "{total_off} ", strong)
+}

@@ -1,0 +1,40 @@
+// The styles and the small drawing jobs that the screens share.
+import extra/tui { Frame, Style }
+
+pub const plain = Style {}
+pub const muted = Style { dim: true }
+pub const strong = Style { bold: true }
+pub const good = Style { color: :green }
+pub const bad = Style { color: :red, bold: true }
+
+pub fn selected_if(is_selected: Bool, style: Style) -> Style {
+  Style { ..style, reverse: is_selected }
+}
+
+// Writes text so that it ends just before the column `end`.
+pub fn put_right(edit frame: Frame, end: Int, row: Int, text: Str, style: Style) {
+  frame.put(end - tui.display_width(text), row, text, style)
+}
+
+// Returns the items to draw, as a first and an end, so that the selected one is near the middle.
+pub fn window(count: Size, selected: Size, room: Int) -> (Size, Size) {
+  shown = room.clamp(0, count)
+  first = (selected - shown / 2).clamp(0, count - shown)
+  (first, first + shown)
+}
+
+const eighths = ["", "▏", "▎", "▍", "▌", "▋", "▊", "▉"]
+
+// Returns a bar that's `width` columns long for the largest value. Any value above 0 shows.
+pub fn bar(value: Int, largest: Int, width: Int) -> Text {
+  if value <= 0 or width <= 0 { return "" }
+  length = (value * width * 8).ceil_div(largest)
+  "█".repeat(length / 8) + eighths[length % 8]
+}
+
+// Returns the columns that the longest of these numbers takes.
+pub fn widest(numbers: [Int]) -> Size { numbers.map(number => "{number}".size).max() else 0 }
+
+expect window(10, 0, 4) == (0, 4) and window(10, 5, 4) == (3, 7) and window(10, 9, 4) == (6, 10)
+expect window(3, 2, 9) == (0, 3)
+expect bar(10, 10, 2) == "██" and bar(3, 4, 2) == "█▌" and bar(1, 1000, 2) == "▏"

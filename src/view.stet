@@ -1,0 +1,71 @@
+// What surrounds every screen: the title, the prompt, the notices and the keys that they share.
+import extra/term_ui as ui
+import ./app { App, Question }
+import ./counts_screen
+import ./drawing { bad, good, strong }
+
+const page_rows = 10
+
+// This runs several times for each key, so the state only changes inside a handler.
+pub fn show(edit state: App) {
+  ui.intercept_keys(_ => {
+    state.notice = none
+    false
+  })
+
+  if state.prompt is none { handle_keys(edit state) }
+  ui.column(padding: (1, 0), () => {
+    ui.label("Where the Riders Went", style: strong)
+    ui.separator()
+    ui.canvas((edit frame) => counts_screen.draw(edit frame, state))
+    ui.separator()
+    notice_line(state)
+    prompt_line(edit state)
+    ui.key_help()
+  })
+}
+
+fn handle_keys(edit state: App) {
+  counts_screen.handle_keys(edit state)
+
+  stop_count = state.route.stops.size
+  if ui.is_pressed(:up) { state.move(-1, 0) }
+  if ui.is_pressed(:down) { state.move(1, 0) }
+  if ui.is_pressed(:left) { state.move(0, -1) }
+  if ui.is_pressed(:right) { state.move(0, 1) }
+  if ui.is_pressed(:page_up) { state.move(-page_rows, 0) }
+  if ui.is_pressed(:page_down) { state.move(page_rows, 0) }
+  if ui.is_pressed(:home) { state.move(-stop_count, -stop_count) }
+  if ui.is_pressed(:end) { state.move(stop_count, stop_count) }
+  if ui.is_pressed(:char('q'), help: "quit") { ui.quit() }
+}
+
+fn notice_line(state: App) {
+  match state.notice {
+    some(:done(text)) => ui.text(text, style: good)
+    some(:refused(text)) => ui.text(text, style: bad)
+    none => {}
+  }
+}
+
+fn prompt_line(edit state: App) {
+  label = question_text(state, state.prompt?.question else return)
+  var is_submitted = false
+  ui.row(gap: 1, () => {
+    ui.label(label, style: strong)
+    if edit state.prompt is some(prompt) {
+      is_submitted = ui.text_input("answer", edit prompt.answer)
+    }
+  })
+
+  if is_submitted { state.submit() }
+  if ui.is_pressed(:escape, help: "cancel") { state.prompt = none }
+}
+
+fn question_text(state: App, question: Question) -> Text {
+  match question {
+    :new_stop(at) => "Name of the new stop {at + 1}:"
+    :name => "Name of stop {state.row + 1}:"
+    :count => "Got {state.side.name} at stop {state.row + 1}:"
+  }
+}
