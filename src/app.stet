@@ -79,7 +79,8 @@ fn App.set_count(edit self, count: Count) {
 }
 
 pub fn App.remove_stop(edit self) {
-  @notice = :done("Removed {@route.stops[@row].name}.")
-  @route.remove_stop(@row)
+  name = @route.stops[@row].name
+  @route.remove_stop(@row) catch refusal { return @refuse(refusal.message) }
+  @notice = :done("Deleted {name}.")
   @move(0, 0)
 }

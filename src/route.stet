@@ -8,27 +8,105 @@ pub type Name = Text where not it.is_blank(), "can't be blank"
 
 pub data Stop { name: Name, on: Count = 0, off: Count = 0 }
 
-// The stops are in the order that the bus calls at them.
-pub type Route { pub readonly stops: List<Stop> = [] }
+// The positions of the stops where a rider gets on and off.
+pub data Journey { from: Size, to: Size }
+
+// The stops are in the order that the bus calls at them. `surveys` has the locked journey totals.
+pub type Route {
+  pub readonly stops: List<Stop> = [],
+  pub readonly surveys: Map<Journey, Count> = Map(),
+}
+  // **Surveys go forward.** A surveyed journey ends at a later stop of the route.
+  claim every journey, _ in @surveys { journey.from < journey.to < @stops.size }
+
+pub table Refusal | message: Str {
+  not_a_journey   | "A journey has to end at a later stop of the route."
+  locked          | "That journey is locked. Unlock it before you enter another figure."
+  stop_surveyed   | "That stop has locked journeys. Unlock them before you delete it."
+}
 
 pub fn Route.new() -> Route { Route {} }
 
-pub fn Route.insert_stop(edit self, at: Size, take stop: Stop) {
-  require at <= @stops.size
+pub fn Route.is_journey(self, journey: Journey) -> Bool { journey.from < journey.to < @stops.size }
 
-  @stops.insert(at, stop)
+pub fn Route.lock(edit self, journey: Journey, riders: Count) {
+  // **A lock is never overwritten.** Any other journey can be locked.
+  claim succeeds == (journey.from < journey.to < @stops.size and not (old @surveys).has(journey))
+  claim if succeeds { @surveys.get(journey) == some(riders) }
+  claim every other: Journey {
+    if fails or other != journey { @surveys.get(other) == (old @surveys).get(other) }
+  }
+
+  if not @is_journey(journey) { fail Refusal.not_a_journey }
+  if @surveys.has(journey) { fail Refusal.locked }
+  @surveys[journey] = riders
+}
+
+pub fn Route.unlock(edit self, journey: Journey) {
+  claim not @surveys.has(journey)
+  claim every other: Journey {
+    if other != journey { @surveys.get(other) == (old @surveys).get(other) }
+  }
+
+  _ = @surveys.swap_remove(journey)
 }
 
 pub fn Route.replace_stop(edit self, at: Size, take stop: Stop) {
   require at < @stops.size
 
+  claim identical(@surveys, old @surveys)
+
   @stops[at] = stop
+}
+
+pub fn Route.insert_stop(edit self, at: Size, take stop: Stop) {
+  require at <= @stops.size
+
+  // **Locks follow their stops.**
+  claim every journey, riders in old @surveys {
+    @surveys.get(journey.after_insertion(at)) == some(riders)
+  }
+
+  var surveys = Map<Journey, Count>()
+  for journey, riders in @surveys { surveys[journey.after_insertion(at)] = riders }
+  @stops.insert(at, stop)
+  @surveys = surveys
 }
 
 pub fn Route.remove_stop(edit self, at: Size) {
   require at < @stops.size
 
+  // **Deleting a stop never drops a lock.**
+  claim fails == any journey, _ in old @surveys { journey.from == at or journey.to == at }
+  claim if fails { identical(self, old self) }
+  claim if succeeds {
+    every journey, riders in old @surveys {
+      @surveys.get(journey.after_removal(at)) == some(riders)
+    }
+  }
+
+  if @surveys.any((journey, _) => journey.from == at or journey.to == at) {
+    fail Refusal.stop_surveyed
+  }
+
+  var surveys = Map<Journey, Count>()
+  for journey, riders in @surveys { surveys[journey.after_removal(at)] = riders }
   @stops.remove(at)
+  @surveys = surveys
+}
+
+fn Journey.after_insertion(self, at: Size) -> Journey {
+  Journey {
+    from: if @from >= at { @from + 1 } else { @from },
+    to: if @to >= at { @to + 1 } else { @to },
+  }
+}
+
+fn Journey.after_removal(self, at: Size) -> Journey {
+  Journey {
+    from: if @from > at { @from - 1 } else { @from },
+    to: if @to > at { @to - 1 } else { @to },
+  }
 }
 
 // Returns how many riders are aboard as the bus leaves each stop. A load is negative if more have
