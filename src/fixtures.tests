@@ -13,3 +13,60 @@ pub fn route_of(counts: [(Count, Count)], surveys: [(Size, Size, Count)] = []) -
 
   built
 }
+
+// Visits every route of four stops that has up to 2 riders in each count that may have any, with no
+// lock or with any one or two locks of 0 or 1.
+pub fn each_small_route<E>(visit: fn(Route) fails E) {
+  var locks = List<(Size, Size, Count)>()
+  for from in 0..4 {
+    for to in from + 1..4 { locks.extend([(from, to, 0), (from, to, 1)]) }
+  }
+
+  for code in 0..3.pow(6) {
+    digits = List.filled_by(6, place => Count(code / 3.pow(place) % 3))
+    counts: List<(Count, Count)> = [
+      (digits[0], 0),
+      (digits[1], digits[2]),
+      (digits[3], digits[4]),
+      (0, digits[5]),
+    ]
+    visit(route_of(counts))
+
+    // Locks add nothing to a route whose totals already differ.
+    if counts.sum(((on, off)) => on - off) != 0 { continue }
+    for at, first in locks {
+      visit(route_of(counts, [first]))
+      for second in locks[..at - at % 2] { visit(route_of(counts, [first, second])) }
+    }
+  }
+}
+
+// Returns the tables that fit a route, by trying every later exit for every rider.
+pub fn fitting_tables(observed: Route) -> List<List<List<Int>>> {
+  n = observed.stops.size
+  var tables: List<List<List<Int>>> = [List.filled(n, List.filled(n, 0))]
+  for from, stop in observed.stops {
+    for _ in 0..stop.on {
+      var longer = List<List<List<Int>>>()
+      for riders in tables {
+        for to in from + 1..n {
+          var next = riders
+          next[from][to] += 1
+          longer.push_unique(next)
+        }
+      }
+
+      tables = longer
+    }
+  }
+
+  for to, stop in observed.stops {
+    tables.retain(riders => riders.sum(row => row[to]) == stop.off)
+  }
+
+  for journey, surveyed in observed.surveys {
+    tables.retain(riders => riders[journey.from][journey.to] == surveyed)
+  }
+
+  tables
+}

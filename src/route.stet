@@ -27,6 +27,9 @@ pub table Refusal | message: Str {
 
 pub fn Route.new() -> Route { Route {} }
 
+// A stop's name and number. Names can repeat, as they do on a ring route.
+pub fn Route.label(self, at: Size) -> Text { "{@stops[at].name} (stop {at + 1})" }
+
 pub fn Route.is_journey(self, journey: Journey) -> Bool { journey.from < journey.to < @stops.size }
 
 pub fn Route.lock(edit self, journey: Journey, riders: Count) {
