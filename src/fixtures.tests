@@ -1,4 +1,5 @@
 // Routes for the tests of every module.
+import random
 import ./route { Count, Journey, Route, Stop }
 
 // Returns a route with these boarding and exit counts, whose stops are named A, B, C and so on.
@@ -69,4 +70,23 @@ pub fn fitting_tables(observed: Route) -> List<List<List<Int>>> {
   }
 
   tables
+}
+
+// Invents a day's journeys, and returns the counts that they'd give, so some table always fits.
+// About `percent_locked` of the journeys are surveyed. Short journeys are the commonest, and some
+// are empty.
+pub fn invented_route(seed: u64, n: Size, busiest: Size, percent_locked: Size) -> Route {
+  var rng = random.new(seed)
+  var counts: List<(Count, Count)> = List.filled(n, (Count(0), Count(0)))
+  var surveys = List<(Size, Size, Count)>()
+  for from in 0..n {
+    for to in from + 1..n {
+      riders = if rng.below(4) == 0 { 0 } else { rng.below(busiest + 1) / (to - from) }
+      counts[from].0 += riders
+      counts[to].1 += riders
+      if rng.below(100) < percent_locked { surveys.push((from, to, riders)) }
+    }
+  }
+
+  route_of(counts, surveys)
 }
