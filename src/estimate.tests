@@ -1,0 +1,59 @@
+import ./fixtures { each_small_route, fitting_tables, invented_route, route_of }
+import ./route { Journey, max_count }
+
+test "a worked example" {
+  // A third of those aboard get off at C: 20 of A's 60, and 10 of B's 30.
+  observed = route_of([(100, 0), (30, 40), (10, 30), (0, 70)])
+  expect estimate(observed).accepted.riders
+    == [[0, 40, 20, 40], [0, 0, 10, 20], [0, 0, 0, 10], [0, 0, 0, 0]]
+}
+
+test "a lock moves the estimates around it" {
+  observed = route_of([(100, 0), (30, 40), (10, 30), (0, 70)], [(0, 3, 55)])
+  expect estimate(observed).accepted.riders
+    == [[0, 40, 5, 55], [0, 0, 25, 5], [0, 0, 0, 10], [0, 0, 0, 0]]
+}
+
+test "every small route gets one of the tables that a full search finds, if there are any" {
+  each_small_route(observed => {
+    tables = fitting_tables(observed)
+    found = estimate(observed) catch _ {
+      expect tables.is_empty()
+      return
+    }
+
+    expect tables.has(found.accepted.riders.map(row => row.map(count => Int(count))))
+  })
+}
+
+test "counts from real journeys always get a table" (
+  seed: u64,
+  size: u8,
+  busiest: u16,
+  locked: u8,
+) {
+  expect estimate(invented_route(seed, size % 30, busiest, locked % 101)) succeeds
+}
+
+test "locking an estimate never makes a conflict" (seed: u64, choices: List<(u8, u8)>) {
+  var observed = invented_route(seed, 8, 20, 10)
+  for (from, to) in choices.first_items(12) {
+    riders = estimate(observed).accepted.riders
+    journey = Journey { from: from % 8, to: to % 8 }
+    observed.lock(journey, riders[journey.from][journey.to]) catch _ { continue }
+  }
+
+  expect estimate(observed) succeeds
+}
+
+test "the largest counts get a table, even if scaling can't settle" {
+  big = max_count
+  found = estimate(route_of([(big, 0), (big - 1, big - 1), (0, big)]))
+  expect found.accepted.riders == [[0, big - 1, 1], [0, 0, big - 1], [0, 0, 0]]
+  expect not found.has_settled
+
+  // The load here is too large for 32 bits.
+  expect estimate(
+    route_of(List.filled(9, (big, Count(0))) + List.filled(9, (Count(0), big)))
+  ).has_settled
+}
