@@ -1,6 +1,7 @@
 // The state of the interface, and what the planner can do to it. It knows nothing about keys.
 import unicode
 import ./route { Count, Name, Route, Stop, max_count }
+import ./study { Study }
 
 pub type Side = on | off
 
@@ -11,7 +12,8 @@ pub data Prompt { question: Question, answer: Text = "" }
 pub type Notice = done(Text) | refused(Text)
 
 pub data App {
-  route: Route,
+  // This is shared, since the whole App is copied for each key.
+  study: Frozen<Study>,
   // The selected stop, which is 0 while there are none.
   row: Size = 0,
   side: Side = :on,
@@ -20,11 +22,11 @@ pub data App {
   notice: Notice? = none,
 }
 
-pub fn App.new(take route: Route) -> App { App { route } }
+pub fn App.new(take route: Route) -> App { App { study: Frozen.of(Study.new(route)) } }
 
 // The selection stops at the edges.
 pub fn App.move(edit self, down: Int, right: Int) {
-  @row = (@row + down).clamp(0, max(@route.stops.size - 1, 0))
+  @row = (@row + down).clamp(0, max(@study.route.stops.size - 1, 0))
   if right != 0 {
     @side = if right > 0 { :off } else { :on }
   }
@@ -54,33 +56,47 @@ fn parse_count(text: Str) -> Count? { Count.of(try text.parse_digits(10)) }
 
 fn App.refuse(edit self, reason: Str) { @notice = :refused(reason) }
 
+// Every edit goes through here, and works out the table again. One that fails changes nothing.
+fn App.change_route<E>(edit self, change: fn(edit Route) fails E) {
+  var changed = @study.route
+  change(edit changed)
+  @study = Frozen.of(Study.new(changed))
+}
+
+fn App.replace_stop(edit self, stop: Stop) {
+  row = @row
+  @change_route((edit changed) => changed.replace_stop(row, stop))
+}
+
 fn App.add_stop(edit self, at: Size, name: Name) {
-  @route.insert_stop(at, Stop { name })
+  @change_route((edit changed) => changed.insert_stop(at, Stop { name }))
   (@row, @side) = (at, :on)
 }
 
-fn App.rename(edit self, name: Name) {
-  @route.replace_stop(@row, Stop { ..@route.stops[@row], name })
-}
+fn App.rename(edit self, name: Name) { @replace_stop(Stop { ..@study.route.stops[@row], name }) }
 
 // Moves on to the next count, so that a sheet can be typed straight through.
 fn App.set_count(edit self, count: Count) {
-  stop = @route.stops[@row]
+  stop = @study.route.stops[@row]
   match @side {
     :on => {
-      @route.replace_stop(@row, Stop { ..stop, on: count })
+      @replace_stop(Stop { ..stop, on: count })
       @move(0, 1)
     }
     :off => {
-      @route.replace_stop(@row, Stop { ..stop, off: count })
-      if @row + 1 < @route.stops.size { @move(1, -1) }
+      @replace_stop(Stop { ..stop, off: count })
+      if @row + 1 < @study.route.stops.size { @move(1, -1) }
     }
   }
 }
 
 pub fn App.remove_stop(edit self) {
-  name = @route.stops[@row].name
-  @route.remove_stop(@row) catch refusal { return @refuse(refusal.message) }
+  name = @study.route.stops[@row].name
+  row = @row
+  @change_route((edit changed) => changed.remove_stop(row)) catch refusal {
+    return @refuse(refusal.message)
+  }
+
   @notice = :done("Deleted {name}.")
   @move(0, 0)
 }

@@ -1,13 +1,13 @@
 // The list of stops, with their counts and the load between each and the next.
 import extra/term_ui as ui
 import extra/tui { Frame, Style }
-import ./app { App }
+import ./app { App, Side }
 import ./drawing { bad, bar, muted, plain, put_right, selected_if, strong, widest, window }
 
 const name_width = 24
 
 pub fn handle_keys(edit state: App) {
-  stop_count = state.route.stops.size
+  stop_count = state.study.route.stops.size
   if ui.is_pressed(:char('a'), help: "add stop") {
     state.ask(:new_stop(min(state.row + 1, stop_count)))
   }
@@ -15,7 +15,7 @@ pub fn handle_keys(edit state: App) {
   if stop_count == 0 { return }
   if ui.is_pressed(:char('i')) { state.ask(:new_stop(state.row)) }
   if ui.is_pressed(:char('r'), help: "rename") {
-    state.ask(:name, state.route.stops[state.row].name)
+    state.ask(:name, state.study.route.stops[state.row].name)
   }
 
   if ui.is_pressed(:char('d'), help: "delete") { state.remove_stop() }
@@ -26,12 +26,12 @@ pub fn handle_keys(edit state: App) {
 }
 
 pub fn draw(edit frame: Frame, state: App) {
-  stops = state.route.stops
+  stops = state.study.route.stops
   if stops.is_empty() {
     return frame.put(0, 0, "Press a to add the route's first stop.", plain)
   }
 
-  loads = state.route.loads()
+  loads = state.study.route.loads()
   peak = loads.max() else 0
   (total_on, total_off) = (stops.sum(stop => stop.on), stops.sum(stop => stop.off))
   width = max(widest([total_on, total_off]) + 3, 7)
@@ -49,20 +49,8 @@ pub fn draw(edit frame: Frame, state: App) {
     (stop, load, y, is_selected) = (stops[at], loads[at], at - first + 1, at == state.row)
     put_right(edit frame, name_at - 1, y, "{at + 1}", muted)
     frame.put(name_at, y, tui.truncate(stop.name, name_width), Style { bold: is_selected })
-    put_right(
-      edit frame,
-      on_end,
-      y,
-      " {stop.on} ",
-      selected_if(is_selected and state.side is :on, plain),
-    )
-    put_right(
-      edit frame,
-      off_end,
-      y,
-      " {stop.off} ",
-      selected_if(is_selected and state.side is :off, plain),
-    )
+    put_right(edit frame, on_end, y, " {stop.on} ", count_style(state, at, :on))
+    put_right(edit frame, off_end, y, " {stop.off} ", count_style(state, at, :off))
     if at + 1 == stops.size { continue }
 
     put_right(edit frame, load_end, y, "{load}", if load < 0 { bad } else { plain })
@@ -75,4 +63,13 @@ pub fn draw(edit frame: Frame, state: App) {
   frame.put(name_at, totals_y, "All {stops.size.with_noun("stop", "stops")}", strong)
   put_right(edit frame, on_end, totals_y, "{total_on} ", strong)
   put_right(edit frame, off_end, totals_y, "{total_off} ", strong)
+}
+
+fn count_style(state: App, at: Size, side: Side) -> Style {
+  is_in_conflict = state.study.conflict() is some(reason) and match side {
+    :on => reason.involves_on(at)
+    :off => reason.involves_off(at)
+  }
+
+  selected_if(at == state.row and side == state.side, if is_in_conflict { bad } else { plain })
 }

@@ -6,7 +6,7 @@ test "a sheet of counts is typed straight through" {
   var desk = open(Route.new())
   expect desk.press("").contains("Press a to add")
   screen = desk.press("aA\r10\r0\raB\r5\r4\raC\r0\r11\r")
-  expect desk.state.route == route_of([(10, 0), (5, 4), (0, 11)])
+  expect desk.state.study.route == route_of([(10, 0), (5, 4), (0, 11)])
   expect screen.contains("2 B 5 4 11 █") and screen.contains("All 3 stops 15 15")
 }
 
@@ -14,15 +14,15 @@ test "a count that isn't a whole number in range is refused, and can be correcte
   var desk = open(route_of([(7, 0), (0, 7)]))
   typed = each("12.5", "1,200", "\r-3", "1000000000", "99999999999999999999999", "\r")
   expect desk.press("{typed}\r").contains("Type a whole number")
-  expect desk.state.route == route_of([(7, 0), (0, 7)])
+  expect desk.state.study.route == route_of([(7, 0), (0, 7)])
   expect not desk.press("{backspace.repeat(30)}999999999\r").contains("Type a whole number")
-  expect desk.state.route.stops[0].on == 999_999_999
+  expect desk.state.study.route.stops[0].on == 999_999_999
 }
 
 test "stops are inserted, renamed and deleted" {
   var desk = open(route_of([(7, 0), (0, 7)]))
   _ = desk.press("iDepot\r{down}r quay\r{down}d")
-  expect desk.state.route.stops.map(stop => stop.name) == ["Depot", "A quay"]
+  expect desk.state.study.route.stops.map(stop => stop.name) == ["Depot", "A quay"]
   expect desk.state.row == 1 and not desk.session.has_quit()
   expect desk.press("ddd").contains("Press a to add")
 }
@@ -32,10 +32,23 @@ test "a stop needs a name, and Esc leaves things as they were" {
   expect desk.press("a \u{a0}\r").contains("A stop needs a name.")
   _ = desk.press(escape)
   _ = desk.press("{right}55{escape}")
-  expect desk.state.route == route_of([(7, 0), (0, 7)]) and desk.state.prompt is none
+  expect desk.state.study.route == route_of([(7, 0), (0, 7)]) and desk.state.prompt is none
 }
 
 test "a long route scrolls to the selection" {
   var desk = open(route_of(List.filled(60, (0, 0))))
   expect not desk.press("").contains("60 H") and desk.press(end).contains("60 H")
+}
+
+test "a conflict is reported as soon as it's typed, and goes when it's mended" {
+  var desk = open(route_of([(7, 0), (0, 7)]))
+  expect desk.press("").contains("The table matches every count")
+  expect desk.press("8\r").contains("Can't be reconciled. In all, 8 got on but 7 got off.")
+  expect desk.press("{down}8\r").contains("The table matches every count")
+}
+
+test "estimates that didn't settle are called rough" {
+  big = 999_999_999
+  var desk = open(route_of([(big, 0), (big - 1, big - 1), (0, big)]))
+  expect desk.press("").contains("its estimates are rough")
 }

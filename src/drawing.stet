@@ -5,6 +5,7 @@ pub const plain = Style {}
 pub const muted = Style { dim: true }
 pub const strong = Style { bold: true }
 pub const good = Style { color: :green }
+pub const warning = Style { color: :yellow }
 pub const bad = Style { color: :red, bold: true }
 
 pub fn selected_if(is_selected: Bool, style: Style) -> Style {

@@ -2,7 +2,8 @@
 import extra/term_ui as ui
 import ./app { App, Question }
 import ./counts_screen
-import ./drawing { bad, good, strong }
+import ./drawing { bad, good, muted, strong, warning }
+import ./study { Study }
 
 const page_rows = 10
 
@@ -19,6 +20,7 @@ pub fn show(edit state: App) {
     ui.separator()
     ui.canvas((edit frame) => counts_screen.draw(edit frame, state))
     ui.separator()
+    status_line(state.study)
     notice_line(state)
     prompt_line(edit state)
     ui.key_help()
@@ -28,7 +30,7 @@ pub fn show(edit state: App) {
 fn handle_keys(edit state: App) {
   counts_screen.handle_keys(edit state)
 
-  stop_count = state.route.stops.size
+  stop_count = state.study.route.stops.size
   if ui.is_pressed(:up) { state.move(-1, 0) }
   if ui.is_pressed(:down) { state.move(1, 0) }
   if ui.is_pressed(:left) { state.move(0, -1) }
@@ -38,6 +40,25 @@ fn handle_keys(edit state: App) {
   if ui.is_pressed(:home) { state.move(-stop_count, -stop_count) }
   if ui.is_pressed(:end) { state.move(stop_count, stop_count) }
   if ui.is_pressed(:char('q'), help: "quit") { ui.quit() }
+}
+
+fn status_line(current: Study) {
+  if current.route.stops.is_empty() { return }
+  match current.outcome {
+    :unreconciled(reason) =>
+      ui.text("Can't be reconciled. {reason.explain(current.route)}", style: bad)
+    :estimated(found) => {
+      rounds = found.rounds.with_noun("round", "rounds")
+      if found.has_settled {
+        ui.text("The table matches every count, after {rounds} of scaling.", style: muted)
+      } else {
+        ui.text(
+          "The table matches every count, but its estimates are rough: scaling hadn't settled after {rounds}.",
+          style: warning,
+        )
+      }
+    }
+  }
 }
 
 fn notice_line(state: App) {
