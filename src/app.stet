@@ -1,12 +1,17 @@
 // The state of the interface, and what the planner can do to it. It knows nothing about keys.
 import unicode
-import ./route { Count, Name, Route, Stop, max_count }
+import ./route { Count, Journey, Name, Refusal, Route, Stop, max_count }
 import ./study { Study }
+
+pub table Screen | title: Str {
+  counts         | "Counts"
+  journeys       | "Journeys"
+}
 
 pub type Side = on | off
 
 // What the planner is typing. All but a new stop are about the selection.
-pub type Question = new_stop(at: Size) | name | count
+pub type Question = new_stop(at: Size) | name | count | survey
 pub data Prompt { question: Question, answer: Text = "" }
 
 pub type Notice = done(Text) | refused(Text)
@@ -14,9 +19,12 @@ pub type Notice = done(Text) | refused(Text)
 pub data App {
   // This is shared, since the whole App is copied for each key.
   study: Frozen<Study>,
+  screen: Screen = :counts,
   // The selected stop, which is 0 while there are none.
   row: Size = 0,
   side: Side = :on,
+  // The selected cell, which is outside the route while that has fewer than two stops.
+  journey: Journey = Journey { from: 0, to: 1 },
   prompt: Prompt? = none,
   // What came of the last key.
   notice: Notice? = none,
@@ -24,12 +32,29 @@ pub data App {
 
 pub fn App.new(take route: Route) -> App { App { study: Frozen.of(Study.new(route)) } }
 
-// The selection stops at the edges.
+// Goes to the next screen, or with -1 to the one before.
+pub fn App.switch_screen(edit self, step: Int) {
+  @screen = Screen.all[(Int(@screen) + step).floor_mod(Screen.all.size)]
+}
+
 pub fn App.move(edit self, down: Int, right: Int) {
-  @row = (@row + down).clamp(0, max(@study.route.stops.size - 1, 0))
-  if right != 0 {
-    @side = if right > 0 { :off } else { :on }
+  match @screen {
+    :counts => {
+      @select(@row + down, @journey.from, @journey.to)
+      if right != 0 {
+        @side = if right > 0 { :off } else { :on }
+      }
+    }
+    :journeys => @select(@row, @journey.from + down, @journey.to + right)
   }
+}
+
+// Each selection stops at the edges of its screen.
+fn App.select(edit self, row: Int, from: Int, to: Int) {
+  last = @study.route.stops.size - 1
+  @row = row.clamp(0, max(last, 0))
+  origin = from.clamp(0, max(last - 1, 0))
+  @journey = Journey { from: origin, to: to.clamp(origin + 1, max(last, 1)) }
 }
 
 pub fn App.ask(edit self, question: Question, answer: Str = "") {
@@ -44,6 +69,7 @@ pub fn App.submit(edit self) {
     :new_stop(at) => @add_stop(at, Name.of(answer) else return @refuse(needs_name))
     :name => @rename(Name.of(answer) else return @refuse(needs_name))
     :count => @set_count(parse_count(answer) else return @refuse(needs_count))
+    :survey => @lock(parse_count(answer) else return @refuse(needs_count))
   }
 
   @prompt = none
@@ -61,6 +87,7 @@ fn App.change_route<E>(edit self, change: fn(edit Route) fails E) {
   var changed = @study.route
   change(edit changed)
   @study = Frozen.of(Study.new(changed))
+  @move(0, 0)
 }
 
 fn App.replace_stop(edit self, stop: Stop) {
@@ -98,5 +125,24 @@ pub fn App.remove_stop(edit self) {
   }
 
   @notice = :done("Deleted {name}.")
-  @move(0, 0)
+}
+
+// Says at once if the journey is locked, and not after the figure has been typed.
+pub fn App.ask_for_survey(edit self, typed: Str) {
+  if @study.route.surveys.has(@journey) { return @refuse(Refusal.locked.message) }
+  @ask(:survey, typed)
+}
+
+fn App.lock(edit self, riders: Count) {
+  journey = @journey
+  @change_route((edit changed) => changed.lock(journey, riders)) catch refusal {
+    @refuse(refusal.message)
+  }
+}
+
+pub fn App.unlock(edit self) {
+  journey = @journey
+  riders = @study.route.surveys.get(journey) else return @refuse("That journey isn't locked.")
+  @change_route((edit changed) => changed.unlock(journey))
+  @notice = :done("Unlocked the journey that was surveyed at {riders}.")
 }

@@ -2,7 +2,9 @@
 import extra/term_ui as ui
 import extra/tui { Frame, Style }
 import ./app { App, Side }
-import ./drawing { bad, bar, muted, plain, put_right, selected_if, strong, widest, window }
+import ./drawing {
+  bad, bar, count_style, muted, plain, put_right, selected_if, strong, widest, window,
+}
 
 const name_width = 24
 
@@ -49,8 +51,8 @@ pub fn draw(edit frame: Frame, state: App) {
     (stop, load, y, is_selected) = (stops[at], loads[at], at - first + 1, at == state.row)
     put_right(edit frame, name_at - 1, y, "{at + 1}", muted)
     frame.put(name_at, y, tui.truncate(stop.name, name_width), Style { bold: is_selected })
-    put_right(edit frame, on_end, y, " {stop.on} ", count_style(state, at, :on))
-    put_right(edit frame, off_end, y, " {stop.off} ", count_style(state, at, :off))
+    put_right(edit frame, on_end, y, " {stop.on} ", cell_style(state, at, :on))
+    put_right(edit frame, off_end, y, " {stop.off} ", cell_style(state, at, :off))
     if at + 1 == stops.size { continue }
 
     put_right(edit frame, load_end, y, "{load}", if load < 0 { bad } else { plain })
@@ -65,11 +67,6 @@ pub fn draw(edit frame: Frame, state: App) {
   put_right(edit frame, off_end, totals_y, "{total_off} ", strong)
 }
 
-fn count_style(state: App, at: Size, side: Side) -> Style {
-  is_in_conflict = state.study.conflict() is some(reason) and match side {
-    :on => reason.involves_on(at)
-    :off => reason.involves_off(at)
-  }
-
-  selected_if(at == state.row and side == state.side, if is_in_conflict { bad } else { plain })
+fn cell_style(state: App, at: Size, side: Side) -> Style {
+  selected_if(at == state.row and side == state.side, count_style(state.study, at, side))
 }

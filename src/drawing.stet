@@ -1,5 +1,8 @@
 // The styles and the small drawing jobs that the screens share.
 import extra/tui { Frame, Style }
+import ./app { Side }
+import ./journeys { Figure }
+import ./study { Study }
 
 pub const plain = Style {}
 pub const muted = Style { dim: true }
@@ -7,6 +10,24 @@ pub const strong = Style { bold: true }
 pub const good = Style { color: :green }
 pub const warning = Style { color: :yellow }
 pub const bad = Style { color: :red, bold: true }
+
+pub fn figure_style(figure: Figure) -> Style {
+  match figure {
+    :surveyed(_) => Style { color: :yellow, bold: true }
+    :estimated(riders) => Style { color: :cyan, italic: true, dim: riders == 0 }
+  }
+}
+
+// A count stands out if it's part of a conflict.
+pub fn count_style(current: Study, at: Size, side: Side) -> Style {
+  reason = current.conflict() else return plain
+  is_involved = match side {
+    :on => reason.involves_on(at)
+    :off => reason.involves_off(at)
+  }
+
+  if is_involved { bad } else { plain }
+}
 
 pub fn selected_if(is_selected: Bool, style: Style) -> Style {
   Style { ..style, reverse: is_selected }

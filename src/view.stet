@@ -1,8 +1,10 @@
 // What surrounds every screen: the title, the prompt, the notices and the keys that they share.
 import extra/term_ui as ui
-import ./app { App, Question }
+import extra/tui { Style }
+import ./app { App, Question, Screen }
 import ./counts_screen
-import ./drawing { bad, good, muted, strong, warning }
+import ./drawing { bad, figure_style, good, muted, selected_if, strong, warning }
+import ./journeys_screen
 import ./study { Study }
 
 const page_rows = 10
@@ -16,9 +18,13 @@ pub fn show(edit state: App) {
 
   if state.prompt is none { handle_keys(edit state) }
   ui.column(padding: (1, 0), () => {
-    ui.label("Where the Riders Went", style: strong)
+    title_line(state)
     ui.separator()
-    ui.canvas((edit frame) => counts_screen.draw(edit frame, state))
+    ui.canvas((edit frame) => match state.screen {
+      :counts => counts_screen.draw(edit frame, state)
+      :journeys => journeys_screen.draw(edit frame, state)
+    })
+
     ui.separator()
     status_line(state.study)
     notice_line(state)
@@ -28,7 +34,12 @@ pub fn show(edit state: App) {
 }
 
 fn handle_keys(edit state: App) {
-  counts_screen.handle_keys(edit state)
+  if ui.is_pressed(:tab, help: "screen") { state.switch_screen(1) }
+  if ui.is_pressed(:tab, mods: :shift) { state.switch_screen(-1) }
+  match state.screen {
+    :counts => counts_screen.handle_keys(edit state)
+    :journeys => journeys_screen.handle_keys(edit state)
+  }
 
   stop_count = state.study.route.stops.size
   if ui.is_pressed(:up) { state.move(-1, 0) }
@@ -40,6 +51,19 @@ fn handle_keys(edit state: App) {
   if ui.is_pressed(:home) { state.move(-stop_count, -stop_count) }
   if ui.is_pressed(:end) { state.move(stop_count, stop_count) }
   if ui.is_pressed(:char('q'), help: "quit") { ui.quit() }
+}
+
+fn title_line(state: App) {
+  ui.row(gap: 1, () => {
+    ui.label("Where the Riders Went ", style: strong)
+    for screen in Screen.all {
+      ui.label(" {screen.title} ", style: selected_if(screen == state.screen, Style {}))
+    }
+
+    ui.spacer()
+    ui.label("[surveyed]", style: figure_style(:surveyed(1)))
+    ui.label("~estimated", style: figure_style(:estimated(1)))
+  })
 }
 
 fn status_line(current: Study) {
@@ -88,5 +112,6 @@ fn question_text(state: App, question: Question) -> Text {
     :new_stop(at) => "Name of the new stop {at + 1}:"
     :name => "Name of stop {state.row + 1}:"
     :count => "Got {state.side.name} at stop {state.row + 1}:"
+    :survey => "Riders surveyed from stop {state.journey.from + 1} to stop {state.journey.to + 1}:"
   }
 }
