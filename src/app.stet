@@ -16,9 +16,13 @@ pub data Prompt { question: Question, answer: Text = "" }
 
 pub type Notice = done(Text) | refused(Text)
 
+// Whether the file has the route as it is now.
+pub type Saving = saved | due | failed(reason: Text)
+
 pub data App {
   // This is shared, since the whole App is copied for each key.
   study: Frozen<Study>,
+  saving: Saving = :saved,
   screen: Screen = :counts,
   // The selected stop, which is 0 while there are none.
   row: Size = 0,
@@ -87,6 +91,7 @@ fn App.change_route<E>(edit self, change: fn(edit Route) fails E) {
   var changed = @study.route
   change(edit changed)
   @study = Frozen.of(Study.new(changed))
+  @saving = :due
   @move(0, 0)
 }
 

@@ -25,7 +25,7 @@ pub fn Desk.frame(edit self) -> Frame {
 
 // Types the keys, and returns the screen with each run of spaces cut down to one.
 pub fn Desk.press(edit self, keys: Str) -> Text {
-  @session.send_keys(keys)
+  @session.send_keys(keys, uses_alt: false)
   screen = @frame().text()
   screen.lines().map(line => line.words().list().join(" ")).join("\n")
 }

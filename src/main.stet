@@ -1,26 +1,50 @@
-// riders
+// riders FOLDER
 //
-// Estimates where a bus route's riders went, on a full terminal screen.
+// Estimates where a bus route's riders went, on a full terminal screen. The route is saved in
+// FOLDER after each edit.
 import cli
 import io
 import screen_io { ScreenIo }
 import terminal
 import extra/term_ui as ui
 import ./app { App }
-import ./route { Route }
+import ./folder
+import ./route_file
 import ./view
 
-// Estimates bus journeys from boarding and exit counts.
-data Options is cli.Cli {}
+// Estimates bus journeys from boarding and exit counts, and tests splitting the route.
+data Options {
+  folder: cli.File,  // where one route is kept. It's created if it's new
+}
+
+Options is cli.Cli { folder as "FOLDER" }
 
 // How long the program has to finish after a signal such as SIGTERM.
 const time_to_stop = 5s
+const retry_interval = 2s
+
+// The planner can go on working after a save fails, and it's tried again until it succeeds.
+fn autosave(path: Path, edit state: App) {
+  is_due = match state.saving {
+    :saved => false
+    :due => true
+    :failed(_) => ui.every("retry", retry_interval)
+  }
+
+  if is_due {
+    state.saving = :saved
+    folder.save_route(path, state.study.route) catch e { state.saving = :failed("{e}") }
+  }
+}
 
 // Takes over the terminal, runs the view until it ends, and then puts the terminal back.
-fn run_on_screen(edit app: App) -> ui.Ending {
+fn run_on_screen(path: Path, edit state: App) -> ui.Ending {
   (ending, received) = terminal.full_screen(time_to_stop, screen => with ScreenIo = screen.io() {
-    ui.run(edit app, (edit draft, edit provider) => with ui.View = edit provider {
+    // Without the mouse, the terminal lets the planner select and copy figures.
+    options = ui.Options { uses_mouse: false, uses_alt: false }
+    ui.run(edit state, options, (edit draft, edit provider) => with ui.View = edit provider {
       view.show(edit draft)
+      autosave(path, edit draft)
     })
   })
 
@@ -30,10 +54,19 @@ fn run_on_screen(edit app: App) -> ui.Ending {
 }
 
 fn main() -> u8 {
-  _ = cli.read<Options>("riders") catch e { return cli.report(e) }
-  var app = App.new(Route.new())
-  ending = run_on_screen(edit app) catch e {
+  options = cli.read<Options>("riders") catch e { return cli.report(e) }
+  path = options.folder.path()
+  _lock = folder.reserve(path) catch e { return io.report(1, "riders: {e.reason}") }
+  var state = App.new(folder.load_route(path) catch e { return io.report(1, "riders: {e.reason}") })
+  ending = run_on_screen(path, edit state) catch e {
     return io.report(1, "riders: can't use the terminal: {e}")
+  }
+
+  if state.saving is not :saved {
+    folder.save_route(path, state.study.route) catch e {
+      Console.print(route_file.encode(state.study.route))
+      return io.report(1, "riders: can't save the route, so it's printed above: {e}")
+    }
   }
 
   match ending {

@@ -1,37 +1,127 @@
-// These tests run the real main on a fake terminal. Time is simulated, so waiting takes no time.
-import sockets { FakeSignals }
-import system { FakeEnv, FakeLog, FakeStdin, FakeStdout }
-import unix { FakeTerminal }
+// These tests run the real main on a simulated machine, and type at its terminal.
+import extra/tui
+import server/scenarios {
+  HostProcess, becomes_true, main_host, read_file, run_command, start_command, write_file,
+}
+import ./fixtures { route_of }
+import ./route { Route }
 
-with Env = FakeEnv.new(),
-  Log = FakeLog.new(),
-  Signals = FakeSignals.new(),
-  Stdin = FakeStdin { input: [], stays_open: true },
-  Stdout, Console = FakeStdout.new(),
-  Terminal = FakeTerminal.new()
+const route_path = "534/route.json"
 
-test "q quits, and the terminal is put back" {
-  // If the q were lost, the program would rightly keep running.
-  run_as_written()
-  Stdin.after(2s, "q")
-  expect main() == 0 and Terminal.mode is :normal
-  expect Stdout.out.contains("Riders")
+fn with_route(observed: Route, story: fn()) {
+  scenarios.run(main, autostart: false, () => {
+    write_file(route_path, route_file.encode(observed))
+    story()
+  })
 }
 
-test "Ctrl-C isn't a success" {
-  run_as_written()
-  Stdin.after(1s, "\x03")
-  expect main() == 130
+fn saved_route() -> Route {
+  route_file.decode(read_file(route_path) else panic("it's missing"))
 }
 
-test "the terminal is put back after SIGTERM" {
-  run_as_written()  // If the signal were lost, the program would rightly keep running.
-  Signals.after(1s, :term)
-  _ = main()
-  expect Terminal.mode is :normal and Signals.exit_signal == :term
+fn screen(program: HostProcess) -> Text {
+  var pane = tui.Pane.new(80, 24, 0)
+  _ = pane.push(program.terminal_output().bytes)
+  pane.frame(0).text()
 }
 
-test "it says so if there's no terminal" {
-  Terminal.attached = false
-  expect main() == 1 and Log.lines.any(line => line.contains("can't use the terminal"))
+// Types the keys, and waits for the screen to show the text.
+fn press(program: HostProcess, keys: Str, expected: Str) {
+  program.type_text(keys)
+  expect becomes_true(5s, () => screen(program).contains(expected))
+}
+
+fn start() -> HostProcess {
+  program = start_command("534", has_terminal: true)
+  press(program, "", "Where the Riders Went")
+  program
+}
+
+fn fill_disk() { main_host().edit_disk(disk => disk.free_bytes = 0) }
+
+test "a new route is saved as it's typed, and is there after a kill" with scenarios {
+  scenarios.run(main, autostart: false, () => {
+    first = start()
+    press(first, "aA\r5\r0\raB\r0\r5\r\t5\r", "[5]")
+    first.signal(:kill)
+    expect saved_route() == route_of([(5, 0), (0, 5)], [(0, 1, 5)])
+
+    second = start()
+    press(second, "\t", "[5]")
+    second.type_text("q")
+    expect second.wait_for_exit(1s) == 0
+  })
+}
+
+test "Ctrl-C keeps the edits, and isn't a success" with scenarios {
+  with_route(route_of([(5, 0), (0, 5)]), () => {
+    program = start()
+    program.type_text("6\r\x03")
+    expect program.wait_for_exit(1s) == 130 and saved_route() == route_of([(6, 0), (0, 5)])
+  })
+}
+
+test "a second copy can't open the same route" with scenarios {
+  with_route(route_of([(5, 0), (0, 5)]), () => {
+    first = start()
+    second = start_command("534", has_terminal: true)
+    press(first, "6\r", "6 got on")
+    expect second.wait_for_exit(1s) == 1 and screen(second).contains("open in another window")
+    expect saved_route() == route_of([(6, 0), (0, 5)])
+  })
+}
+
+test "a failed save is shown, and tried again" with scenarios {
+  with_route(route_of([(5, 0), (0, 5)]), () => {
+    program = start()
+    fill_disk()
+    press(program, "6\r", "Not saved")
+    main_host().edit_disk(disk => disk.free_bytes = 1 << 30)
+    expect becomes_true(5s, () => not screen(program).contains("Not saved"))
+    expect saved_route() == route_of([(6, 0), (0, 5)])
+  })
+}
+
+test "a route that can't be saved is printed at the end" with scenarios {
+  with_route(route_of([(5, 0), (0, 5)]), () => {
+    program = start()
+    fill_disk()
+    program.type_text("6\rq")
+    expect program.wait_for_exit(1s) == 1 and program.terminal_output().contains(`"on": 6`)
+    expect saved_route() == route_of([(5, 0), (0, 5)])
+  })
+}
+
+test "whatever fails, the file has the old route or the new one, and the new one after a clean exit"
+    with scenarios {
+  (before, after) = (route_of([(5, 0), (0, 5)]), route_of([(6, 0), (0, 5)]))
+  with_route(before, () => {
+    exit_code = simulate(() => {
+      program = start_command("534", has_terminal: true)
+      _ = becomes_true(
+        1m,
+        () => program.exit_code() is not none or screen(program).contains("Riders"),
+      )
+      program.type_text("6\rq")
+      program.wait_for_exit(5m)
+    })
+
+    expect saved_route() == after or (saved_route() == before and exit_code != 0)
+  })
+}
+
+test "a file that isn't a route is left alone" with scenarios {
+  scenarios.run(main, autostart: false, () => {
+    write_file(route_path, "shopping list")
+    program = start_command("534", has_terminal: true)
+    expect program.wait_for_exit(1s) == 1 and screen(program).contains("route.json isn't valid")
+    expect read_file(route_path) == "shopping list"
+  })
+}
+
+test "it says so if there's no terminal" with scenarios {
+  scenarios.run(main, autostart: false, () => {
+    outcome = run_command("534")
+    expect outcome.exit_code == 1 and outcome.stderr.contains("can't use the terminal")
+  })
 }

@@ -27,6 +27,7 @@ pub fn show(edit state: App) {
 
     ui.separator()
     status_line(state.study)
+    if state.saving is :failed(reason) { ui.text("Not saved: {reason}", style: bad) }
     notice_line(state)
     prompt_line(edit state)
     ui.key_help()

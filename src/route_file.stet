@@ -1,0 +1,39 @@
+// A route as JSON that a person can read and edit. Stops are numbered from 1, as on the screen.
+import json { Json }
+import ./route { Count, Journey, Route, Stop }
+
+type StopNumber = Size where it >= 1
+data Survey { from: StopNumber, to: StopNumber, riders: Count }
+data RouteFile { stops: List<Stop>, surveys: List<Survey> = [] }
+RouteFile is Json { is_saved = true }
+
+pub data Invalid { reason: LogLine }
+
+pub fn encode(observed: Route) -> Text {
+  var surveys = observed.surveys.map((journey, riders) => {
+    Survey { from: journey.from + 1, to: journey.to + 1, riders }
+  })
+
+  surveys.sort_by(survey => (survey.from, survey.to))
+  json.pretty(json.encode(RouteFile { stops: observed.stops, surveys })) + "\n"
+}
+
+// The route is built by the same edits as at the keyboard, so a file can't get past their rules.
+pub fn decode(bytes: [u8]) -> Route {
+  file = json.decode_saved<RouteFile>(bytes) catch e { fail Invalid { reason: "{e}" } }
+  var observed = Route.new()
+  for at, stop in file.stops { observed.insert_stop(at, stop) }
+  for Survey { from, to, riders } in file.surveys {
+    observed.lock(Journey { from: from - 1, to: to - 1 }, riders) catch refusal {
+      problem: LogLine = if refusal is :locked {
+        "is there twice"
+      } else {
+        "isn't a journey on the route"
+      }
+
+      fail Invalid { reason: "the survey from stop {from} to stop {to} {problem}" }
+    }
+  }
+
+  observed
+}

@@ -1,0 +1,34 @@
+import ./fixtures { invented_route, route_of }
+
+fn problem_with_surveys(surveys: Str) -> Text {
+  text = `{"stops": [{"name": "A"}, {"name": "B"}], "surveys": [` + surveys + "]}"
+  _ = decode(text) catch invalid { return "{invalid.reason}" }
+  "valid"
+}
+
+test "a route reads back as it was" (seed: u64, size: u8, first: Stop) {
+  var observed = invented_route(seed, size % 12, 50, 30)
+  observed.insert_stop(0, first)
+  expect decode(encode(observed)) == observed
+}
+
+test "a file written by hand is read" {
+  text = `{"stops": [{"name": "A", "on": 5}, {"name": "B", "off": 4}], "surveys": [{"from": 1, "to": 2, "riders": 3}]}`
+  expect decode(text) == route_of([(5, 0), (0, 4)], [(0, 1, 3)])
+}
+
+test "a survey that goes backward, leaves the route or is repeated is refused" {
+  expect problem_with_surveys(`{"from": 2, "to": 1, "riders": 3}`)
+    == "the survey from stop 2 to stop 1 isn't a journey on the route"
+  expect problem_with_surveys(`{"from": 1, "to": 3, "riders": 3}`).contains("isn't a journey")
+  expect problem_with_surveys(`{"from": 0, "to": 1, "riders": 3}`).contains("surveys[0].from")
+  expect problem_with_surveys(
+    `{"from": 1, "to": 2, "riders": 3}, {"from": 1, "to": 2, "riders": 4}`
+  ).contains("is there twice")
+}
+
+test "a stop with a bad count, a blank name or a misspelled field is refused" {
+  fields =
+    each(`"name": "A", "on": -1`, `"name": "A", "on": 1.5`, `"name": " "`, `"name": "A", "of": 1`)
+  expect decode(`{"stops": [{` + fields + "}]}") fails Invalid { .. }
+}
