@@ -60,6 +60,12 @@ pub fn JourneyTable.figure(self, journey: Journey) -> Figure {
   if @route.surveys.has(journey) { :surveyed(riders) } else { :estimated(riders) }
 }
 
+pub fn Figure.riders(self) -> Int {
+  match self {
+    :surveyed(riders) | :estimated(riders) => riders
+  }
+}
+
 pub fn Figure.text(self) -> Text {
   // **An estimate never looks like a survey,** even without color.
   claim result.starts_with("~") == (self is :estimated(_))

@@ -11,6 +11,9 @@ pub data Stop { name: Name, on: Count = 0, off: Count = 0 }
 // The positions of the stops where a rider gets on and off.
 pub data Journey { from: Size, to: Size }
 
+// Returns whether the rider is on the bus both as it reaches this stop and as it leaves.
+pub fn Journey.passes(self, at: Size) -> Bool { @from < at < @to }
+
 // The stops are in the order that the bus calls at them. `surveys` has the locked journey totals.
 pub type Route {
   pub readonly stops: List<Stop> = [],
@@ -31,6 +34,8 @@ pub fn Route.new() -> Route { Route {} }
 pub fn Route.label(self, at: Size) -> Text { "{@stops[at].name} (stop {at + 1})" }
 
 pub fn Route.is_journey(self, journey: Journey) -> Bool { journey.from < journey.to < @stops.size }
+
+pub fn Route.can_split_at(self, at: Size) -> Bool { 0 < at < @stops.size - 1 }
 
 pub fn Route.lock(edit self, journey: Journey, riders: Count) {
   // **A lock is never overwritten.** Any other journey can be locked.

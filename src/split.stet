@@ -1,0 +1,133 @@
+// What would happen to riders if the route were run as two, which meet at one stop.
+import ./journeys { Figure, JourneyTable }
+import ./route { Journey }
+
+pub table Effect | verdict: Str | reason: Str {
+  shorter_wait   | "Gain"       | "shorter wait"
+  same_wait      | "Same"       | "same wait"
+  longer_wait    | "Lose"       | "longer wait"
+  changes_bus    | "Lose"       | "must change buses"
+}
+
+// One of the two new routes. `riders` get on and off within it. `service_change` is the percentage
+// by which its buses come more often than today, to the nearest whole number.
+pub data Half {
+  first: Size,
+  last: Size,
+  riders: Int,
+  peak: Int,
+  effect: Effect,
+  service_change: Int,
+}
+
+// These totals follow from the counts alone. Only who the riders are is estimated.
+pub data Comparison { at: Size, riders: Int, changing: Int, before: Half, after: Half }
+
+pub fn compare(accepted: JourneyTable, at: Size) -> Comparison {
+  require accepted.route.can_split_at(at)
+
+  stops = accepted.route.stops
+  last = stops.size - 1
+  loads = accepted.route.loads()
+  peak_before = loads[..at].max() else panic("there's a link before the split")
+  peak_after = loads[at..last].max() else panic("there's a link after the split")
+
+  // Each half's buses come in proportion to its peak load, and take the same time on every link.
+  // Between them they use the buses that run the whole route today.
+  demand = peak_before * at + peak_after * (last - at)
+
+  // Whoever has got off by the split stop rode only before it, and whoever gets on from there rides
+  // only after it.
+  off_before = stops[..=at].sum(stop => stop.off)
+  Comparison {
+    at,
+    riders: stops.sum(stop => stop.on),
+    changing: stops[..at].sum(stop => stop.on) - off_before,
+    before: Half {
+      first: 0,
+      last: at,
+      riders: off_before,
+      peak: peak_before,
+      effect: wait_effect(peak_before, peak_after),
+      service_change: percent_change(peak_before * last, demand),
+    },
+    after: Half {
+      first: at,
+      last,
+      riders: stops[at..].sum(stop => stop.on),
+      peak: peak_after,
+      effect: wait_effect(peak_after, peak_before),
+      service_change: percent_change(peak_after * last, demand),
+    },
+  }
+}
+
+// Buses move from the quieter half to the busier one.
+fn wait_effect(peak: Int, other_peak: Int) -> Effect {
+  if peak > other_peak {
+    :shorter_wait
+  } else if peak < other_peak {
+    :longer_wait
+  } else {
+    :same_wait
+  }
+}
+
+// With no riders at all, nothing changes.
+fn percent_change(new: Int, today: Int) -> Int {
+  if today == 0 { return 0 }
+  (new - today).mul_div(100, today, :half_even) else panic("it's at most 100 for each stop")
+}
+
+pub fn Comparison.effect_on(self, journey: Journey) -> Effect {
+  if journey.passes(@at) {
+    :changes_bus
+  } else if journey.from < @at {
+    @before.effect
+  } else {
+    @after.effect
+  }
+}
+
+// Returns how many riders the split affects in this way.
+pub fn Comparison.riders_with(self, effect: Effect) -> Int {
+  if effect is :changes_bus { return @changing }
+  [@before, @after].sum(half => if half.effect == effect { half.riders } else { 0 })
+}
+
+pub fn Half.service_text(self) -> Text {
+  amount = if @service_change == 0 { "under 1" } else { "{@service_change.abs()}" }
+  match @effect {
+    :shorter_wait => "{amount}% more"
+    :longer_wait => "{amount}% fewer"
+    :same_wait | :changes_bus => "as today"
+  }
+}
+
+// The riders who would change buses, by how they're known, and their journeys, busiest first.
+pub data BrokenJourneys {
+  surveyed: Int = 0,
+  estimated: Int = 0,
+  journeys: List<(Journey, Figure)> = [],
+}
+
+pub fn broken_journeys(accepted: JourneyTable, at: Size) -> BrokenJourneys {
+  require accepted.route.can_split_at(at)
+
+  var broken = BrokenJourneys {}
+  for from in 0..at {
+    for to in at + 1..accepted.route.stops.size {
+      journey = Journey { from, to }
+      figure = accepted.figure(journey)
+      match figure {
+        :surveyed(riders) => broken.surveyed += riders
+        :estimated(riders) => broken.estimated += riders
+      }
+
+      if figure.riders() > 0 { broken.journeys.push((journey, figure)) }
+    }
+  }
+
+  broken.journeys.sort_by_int(((_, figure)) => -figure.riders())
+  broken
+}
