@@ -6,6 +6,7 @@ import ./study { Study }
 pub table Screen | title: Str {
   counts         | "Counts"
   journeys       | "Journeys"
+  split          | "Split"
 }
 
 pub type Side = on | off
@@ -50,6 +51,7 @@ pub fn App.move(edit self, down: Int, right: Int) {
       }
     }
     :journeys => @select(@row, @journey.from + down, @journey.to + right)
+    :split => @select(@row + down, @journey.from, @journey.to)
   }
 }
 
@@ -150,4 +152,13 @@ pub fn App.unlock(edit self) {
   riders = @study.route.surveys.get(journey) else return @refuse("That journey isn't locked.")
   @change_route((edit changed) => changed.unlock(journey))
   @notice = :done("Unlocked the journey that was surveyed at {riders}.")
+}
+
+// Marks the split at the stop of the selected row, or clears it if it's there already.
+pub fn App.toggle_split(edit self) {
+  at = if @screen is :journeys { @journey.from } else { @row }
+  mark: Size? = if @study.route.split == at { none } else { at }
+  @change_route((edit changed) => changed.mark_split(mark)) catch refusal {
+    @refuse(refusal.message)
+  }
 }

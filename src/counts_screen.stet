@@ -3,7 +3,7 @@ import extra/term_ui as ui
 import extra/tui { Frame, Style }
 import ./app { App, Side }
 import ./drawing {
-  bad, bar, count_style, muted, plain, put_right, selected_if, strong, widest, window,
+  bad, bar, count_style, muted, plain, put_right, put_stop, selected_if, strong, widest, window,
 }
 
 const name_width = 24
@@ -49,8 +49,7 @@ pub fn draw(edit frame: Frame, state: App) {
   (first, end) = window(stops.size, state.row, frame.rows - 2)
   for at in first..end {
     (stop, load, y, is_selected) = (stops[at], loads[at], at - first + 1, at == state.row)
-    put_right(edit frame, name_at - 1, y, "{at + 1}", muted)
-    frame.put(name_at, y, tui.truncate(stop.name, name_width), Style { bold: is_selected })
+    put_stop(edit frame, y, state.study.route, at, name_width, Style { bold: is_selected })
     put_right(edit frame, on_end, y, " {stop.on} ", cell_style(state, at, :on))
     put_right(edit frame, off_end, y, " {stop.off} ", cell_style(state, at, :off))
     if at + 1 == stops.size { continue }

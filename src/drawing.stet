@@ -2,6 +2,7 @@
 import extra/tui { Frame, Style }
 import ./app { Side }
 import ./journeys { Figure }
+import ./route { Route }
 import ./study { Study }
 
 pub const plain = Style {}
@@ -9,6 +10,7 @@ pub const muted = Style { dim: true }
 pub const strong = Style { bold: true }
 pub const good = Style { color: :green }
 pub const warning = Style { color: :yellow }
+pub const crossing = Style { color: :magenta }
 pub const bad = Style { color: :red, bold: true }
 
 pub fn figure_style(figure: Figure) -> Style {
@@ -36,6 +38,21 @@ pub fn selected_if(is_selected: Bool, style: Style) -> Style {
 // Writes text so that it ends just before the column `end`.
 pub fn put_right(edit frame: Frame, end: Int, row: Int, text: Str, style: Style) {
   frame.put(end - tui.display_width(text), row, text, style)
+}
+
+// Writes a stop's number and name at the start of a row, with a diamond if the split is there.
+pub fn put_stop(
+  edit frame: Frame,
+  row: Int,
+  observed: Route,
+  at: Size,
+  name_width: Size,
+  style: Style,
+) {
+  number_end = widest([observed.stops.size])
+  put_right(edit frame, number_end, row, "{at + 1}", muted)
+  if observed.split == at { frame.put(number_end, row, "◆", crossing) }
+  frame.put(number_end + 1, row, tui.truncate(observed.stops[at].name, name_width), style)
 }
 
 // Returns the items to draw, as a first and an end, so that the selected one is near the middle.

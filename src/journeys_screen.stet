@@ -3,7 +3,7 @@ import extra/term_ui as ui
 import extra/tui { Frame, Style }
 import ./app { App }
 import ./drawing {
-  count_style, figure_style, muted, plain, put_right, selected_if, strong, widest, window,
+  count_style, figure_style, muted, plain, put_right, put_stop, strong, widest, window,
 }
 import ./route { Journey }
 
@@ -54,13 +54,7 @@ pub fn draw(edit frame: Frame, state: App) {
 
   for from in top..bottom {
     y = header_rows + from - top
-    put_right(edit frame, name_at - 1, y, "{from + 1}", muted)
-    frame.put(
-      name_at,
-      y,
-      tui.truncate(stops[from].name, name_width),
-      heading(from == state.journey.from),
-    )
+    put_stop(edit frame, y, observed, from, name_width, heading(from == state.journey.from))
     put_right(edit frame, on_end - 1, y, "{stops[from].on}", count_style(state.study, from, :on))
   }
 
@@ -87,7 +81,8 @@ pub fn draw(edit frame: Frame, state: App) {
 
 fn heading(is_selected: Bool) -> Style { Style { bold: is_selected, underline: is_selected } }
 
-// The digits line up, whether or not there's a closing bracket after them.
+// The digits line up, whether or not there's a closing bracket after them. A journey that the split
+// would break is underlined.
 fn draw_cell(edit frame: Frame, end: Int, y: Int, state: App, journey: Journey) {
   (text, style) = match state.study.figure(journey) {
     some(figure) => (figure.text(), figure_style(figure))
@@ -95,7 +90,12 @@ fn draw_cell(edit frame: Frame, end: Int, y: Int, state: App, journey: Journey) 
   }
 
   padded = if text.ends_with("]") { text } else { "{text} " }
-  put_right(edit frame, end, y, padded, selected_if(journey == state.journey, style))
+  is_broken = state.study.route.split is some(at) and journey.passes(at)
+  put_right(edit frame, end, y, padded, Style {
+    ..style,
+    underline: is_broken,
+    reverse: journey == state.journey,
+  })
 }
 
 fn describe_selection(state: App) -> Text {

@@ -18,14 +18,18 @@ pub fn Journey.passes(self, at: Size) -> Bool { @from < at < @to }
 pub type Route {
   pub readonly stops: List<Stop> = [],
   pub readonly surveys: Map<Journey, Count> = Map(),
+  // The stop where the planner is thinking of splitting the route.
+  pub readonly split: Size? = none,
 }
   // **Surveys go forward.** A surveyed journey ends at a later stop of the route.
   claim every journey, _ in @surveys { journey.from < journey.to < @stops.size }
+  claim if @split is some(at) { 0 < at < @stops.size - 1 }
 
 pub table Refusal | message: Str {
   not_a_journey   | "A journey has to end at a later stop of the route."
   locked          | "That journey is locked. Unlock it before you enter another figure."
   stop_surveyed   | "That stop has locked journeys. Unlock them before you delete it."
+  not_on_the_way  | "A route can only be split at a stop between its first and last."
 }
 
 pub fn Route.new() -> Route { Route {} }
@@ -59,6 +63,13 @@ pub fn Route.unlock(edit self, journey: Journey) {
   _ = @surveys.swap_remove(journey)
 }
 
+pub fn Route.mark_split(edit self, at: Size?) {
+  claim identical(@surveys, old @surveys)
+
+  if at is some(stop) and not @can_split_at(stop) { fail Refusal.not_on_the_way }
+  @split = at
+}
+
 pub fn Route.replace_stop(edit self, at: Size, take stop: Stop) {
   require at < @stops.size
 
@@ -79,6 +90,7 @@ pub fn Route.insert_stop(edit self, at: Size, take stop: Stop) {
   for journey, riders in @surveys { surveys[journey.after_insertion(at)] = riders }
   @stops.insert(at, stop)
   @surveys = surveys
+  if @split is some(marked) and marked >= at { @split = marked + 1 }
 }
 
 pub fn Route.remove_stop(edit self, at: Size) {
@@ -101,6 +113,11 @@ pub fn Route.remove_stop(edit self, at: Size) {
   for journey, riders in @surveys { surveys[journey.after_removal(at)] = riders }
   @stops.remove(at)
   @surveys = surveys
+
+  // The mark goes if its stop does, or if that's now an end of the route.
+  marked = @split else return
+  moved = if marked > at { marked - 1 } else { marked }
+  @split = if marked != at and 0 < moved < @stops.size - 1 { moved } else { none }
 }
 
 fn Journey.after_insertion(self, at: Size) -> Journey {

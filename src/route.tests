@@ -38,3 +38,15 @@ test "surveys keep to their stops as others come and go" {
   expect named_surveys(current) == ["AB 4", "BD 2"]
   expect current.remove_stop(each(0..3)) fails :stop_surveyed
 }
+
+test "the split keeps to its stop, until that's deleted or becomes an end" {
+  var current = route_of(List.filled(5, (0, 0)))
+  current.mark_split(2)
+  current.insert_stop(2, Stop { name: "New" })
+  expect current.split == 3
+  current.remove_stop(0)
+  current.remove_stop(4)
+  expect current.split == 2 and current.stops[2].name == "C"
+  current.remove_stop(each(2, 3))
+  expect current.split is none
+}

@@ -4,7 +4,7 @@ import ./route { Count, Journey, Route, Stop }
 
 type StopNumber = Size where it >= 1
 data Survey { from: StopNumber, to: StopNumber, riders: Count }
-data RouteFile { stops: List<Stop>, surveys: List<Survey> = [] }
+data RouteFile { stops: List<Stop>, surveys: List<Survey> = [], split_at: StopNumber? = none }
 RouteFile is Json { is_saved = true }
 
 pub data Invalid { reason: LogLine }
@@ -15,7 +15,8 @@ pub fn encode(observed: Route) -> Text {
   })
 
   surveys.sort_by(survey => (survey.from, survey.to))
-  json.pretty(json.encode(RouteFile { stops: observed.stops, surveys })) + "\n"
+  split_at = observed.split.map(at => StopNumber(at + 1))
+  json.pretty(json.encode(RouteFile { stops: observed.stops, surveys, split_at })) + "\n"
 }
 
 // The route is built by the same edits as at the keyboard, so a file can't get past their rules.
@@ -33,6 +34,10 @@ pub fn decode(bytes: [u8]) -> Route {
 
       fail Invalid { reason: "the survey from stop {from} to stop {to} {problem}" }
     }
+  }
+
+  observed.mark_split(file.split_at.map(number => Size(number - 1))) catch _ {
+    fail Invalid { reason: "split_at isn't a stop between the first and the last" }
   }
 
   observed

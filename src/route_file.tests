@@ -9,6 +9,7 @@ fn problem_with_surveys(surveys: Str) -> Text {
 test "a route reads back as it was" (seed: u64, size: u8, first: Stop) {
   var observed = invented_route(seed, size % 12, 50, 30)
   observed.insert_stop(0, first)
+  if observed.can_split_at(size % 5) { observed.mark_split(size % 5) }
   expect decode(encode(observed)) == observed
 }
 
@@ -31,4 +32,8 @@ test "a stop with a bad count, a blank name or a misspelled field is refused" {
   fields =
     each(`"name": "A", "on": -1`, `"name": "A", "on": 1.5`, `"name": " "`, `"name": "A", "of": 1`)
   expect decode(`{"stops": [{` + fields + "}]}") fails Invalid { .. }
+}
+
+test "a split at the end of the route is refused" {
+  expect decode(`{"stops": [{"name": "A"}, {"name": "B"}], "split_at": 2}`) fails Invalid { .. }
 }

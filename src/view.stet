@@ -3,8 +3,10 @@ import extra/term_ui as ui
 import extra/tui { Style }
 import ./app { App, Question, Screen }
 import ./counts_screen
-import ./drawing { bad, figure_style, good, muted, selected_if, strong, warning }
+import ./drawing { bad, crossing, figure_style, good, muted, selected_if, strong, warning }
 import ./journeys_screen
+import ./split
+import ./split_screen
 import ./study { Study }
 
 const page_rows = 10
@@ -20,12 +22,14 @@ pub fn show(edit state: App) {
   ui.column(padding: (1, 0), () => {
     title_line(state)
     ui.separator()
-    ui.canvas((edit frame) => match state.screen {
-      :counts => counts_screen.draw(edit frame, state)
-      :journeys => journeys_screen.draw(edit frame, state)
-    })
+    match state.screen {
+      :counts => ui.canvas((edit frame) => counts_screen.draw(edit frame, state))
+      :journeys => ui.canvas((edit frame) => journeys_screen.draw(edit frame, state))
+      :split => split_screen.show(state)
+    }
 
     ui.separator()
+    split_line(state.study)
     status_line(state.study)
     if state.saving is :failed(reason) { ui.text("Not saved: {reason}", style: bad) }
     notice_line(state)
@@ -40,7 +44,10 @@ fn handle_keys(edit state: App) {
   match state.screen {
     :counts => counts_screen.handle_keys(edit state)
     :journeys => journeys_screen.handle_keys(edit state)
+    :split => {}
   }
+
+  if ui.is_pressed(:char('m'), help: "mark split") { state.toggle_split() }
 
   stop_count = state.study.route.stops.size
   if ui.is_pressed(:up) { state.move(-1, 0) }
@@ -65,6 +72,16 @@ fn title_line(state: App) {
     ui.label("[surveyed]", style: figure_style(:surveyed(1)))
     ui.label("~estimated", style: figure_style(:estimated(1)))
   })
+}
+
+fn split_line(current: Study) {
+  :estimated(found) = current.outcome else return
+  comparison = split.compare(found.accepted, current.route.split else return)
+  place = current.route.label(comparison.at)
+  ui.text(
+    "Split at {place}: {comparison.changing} of {comparison.riders} riders would change buses.",
+    style: crossing,
+  )
 }
 
 fn status_line(current: Study) {

@@ -1,0 +1,55 @@
+import ./fixtures { route_of }
+import ./keyboard { down, open, up }
+import ./route { Route }
+
+fn four_stops() -> Route {
+  route_of([(120, 0), (10, 90), (5, 15), (0, 30)], [(0, 3, 20)])
+}
+
+test "each stop shows what a split there would do" {
+  var desk = open(four_stops())
+  screen = desk.press("\t\t")
+  expect screen.contains("2 B 90 15 30 █") and screen.contains("3 C 105 5 25 █")
+  expect screen.contains("press m to mark")
+}
+
+test "marking a split shows who gains and who loses" {
+  var desk = open(four_stops())
+  expect desk.press("\t\t{down}m").contains("""
+    Today The whole route 135 120
+    Gain A to B 90 120 80% more
+    Lose B to D 15 40 40% fewer
+    Lose Must change buses 30
+    [20] surveyed and ~10 estimated, led by:
+    [20] A to D
+    ~10 A to C
+    """)
+}
+
+test "the split is marked from any screen, and the same key clears it" {
+  var desk = open(four_stops())
+  screen = desk.press("{"\t".repeat(each(0..3))}{down}m")
+  expect screen.contains("Split at B (stop 2): 30 of 135 riders would change buses.")
+  expect screen.contains("2◆B")
+  expect not desk.press("m").contains("Split at")
+}
+
+test "the route can't be split at its end, and trying keeps the mark" {
+  var desk = open(four_stops())
+  expect desk.press("{down}m{up}m").contains("between its first and last")
+  expect desk.state.study.route.split == 1
+}
+
+test "nothing is compared while the counts conflict" {
+  var desk = open(four_stops())
+  screen = desk.press("{down}m11\r\t\t")
+  expect screen.contains("once the counts are reconciled") and not screen.contains("would change")
+}
+
+test "the table underlines the journeys that the split breaks" {
+  var desk = open(four_stops())
+  _ = desk.press("{down}m\t")
+  runs = desk.frame().runs().flat_map(row => row)
+  cells = runs.filter(run => run.text.starts_with("~") or run.text.starts_with("["))
+  expect cells.filter(run => run.style.underline).map(run => run.text.trim()) == ["~10", "[20]"]
+}
