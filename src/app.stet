@@ -1,5 +1,7 @@
 // The state of the interface, and what the planner can do to it. It knows nothing about keys.
+import io
 import unicode
+import ./report
 import ./route { Count, Journey, Name, Refusal, Route, Stop, max_count }
 import ./study { Study }
 
@@ -161,4 +163,16 @@ pub fn App.toggle_split(edit self) {
   @change_route((edit changed) => changed.mark_split(mark)) catch refusal {
     @refuse(refusal.message)
   }
+}
+
+// `save` writes the report to a new file, and returns its name.
+pub fn App.save_comparison(edit self, save: fn(Str) -> Text fails io.Error) {
+  :estimated(found) =
+    @study.outcome else return @refuse("Reconcile the counts before you save a comparison.")
+  at = @study.route.split else return @refuse("Mark a split with m before you save a comparison.")
+  name = save(report.comparison_csv(found, at)) catch e {
+    return @refuse("The comparison wasn't saved: {e}")
+  }
+
+  @notice = :done("Saved the comparison as {name}, in the route's folder.")
 }

@@ -34,3 +34,18 @@ pub fn load_route(folder: Path) -> Route {
 pub fn save_route(folder: Path, observed: Route) {
   io.save("{folder}/route.json", route_file.encode(observed))
 }
+
+// Saves under the first free number, so no comparison is ever overwritten, and returns the file's
+// name.
+pub fn save_comparison(folder: Path, csv: Str) -> Text {
+  claim never uses files except [io.save_new, io.exists]
+
+  var number = 0
+  loop {
+    number += 1
+    name = "comparison-{number}.csv"
+    if io.exists("{folder}/{name}") { continue }
+    io.save_new("{folder}/{name}", csv) catch io.Error { reason: :exists, .. } { continue }
+    return name
+  }
+}

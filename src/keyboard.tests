@@ -20,7 +20,9 @@ pub fn open(route: Route, size: (Int, Int) = (80, 24)) -> Desk {
 }
 
 pub fn Desk.frame(edit self) -> Frame {
-  @session.render((edit provider) => with ui.View = edit provider { view.show(edit @state) })
+  @session.render((edit provider) => with ui.View = edit provider {
+    view.show(edit @state, _ => "comparison.csv")
+  })
 }
 
 // Types the keys, and returns the screen with each run of spaces cut down to one.

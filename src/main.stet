@@ -43,7 +43,7 @@ fn run_on_screen(path: Path, edit state: App) -> ui.Ending {
     // Without the mouse, the terminal lets the planner select and copy figures.
     options = ui.Options { uses_mouse: false, uses_alt: false }
     ui.run(edit state, options, (edit draft, edit provider) => with ui.View = edit provider {
-      view.show(edit draft)
+      view.show(edit draft, csv => folder.save_comparison(path, csv))
       autosave(path, edit draft)
     })
   })

@@ -125,3 +125,26 @@ test "it says so if there's no terminal" with scenarios {
     expect outcome.exit_code == 1 and outcome.stderr.contains("can't use the terminal")
   })
 }
+
+test "each comparison gets a file of its own" with scenarios {
+  with_route(route_of([(9, 0), (0, 2), (0, 3), (0, 4)]), () => {
+    write_file("534/comparison-1.csv", "last week's")
+    program = start()
+    press(program, "\x1b[Bms", "comparison-2.csv")
+    press(program, "\x1b[Bms", "comparison-3.csv")
+    expect read_file("534/comparison-1.csv") == "last week's"
+    expect read_file("534/comparison-2.csv") is some(csv) and csv.contains("Must change buses,7")
+    expect read_file("534/comparison-3.csv") is some(csv) and csv.contains("Must change buses,4")
+    expect saved_route().split == 2
+  })
+}
+
+test "a comparison that can't be saved is reported" with scenarios {
+  with_route(route_of([(9, 0), (0, 2), (0, 7)]), () => {
+    program = start()
+    press(program, "\x1b[Bm", "Split at")
+    fill_disk()
+    press(program, "s", "The comparison wasn't saved")
+    expect read_file("534/comparison-1.csv") is none
+  })
+}

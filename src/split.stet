@@ -79,6 +79,9 @@ fn percent_change(new: Int, today: Int) -> Int {
   (new - today).mul_div(100, today, :half_even) else panic("it's at most 100 for each stop")
 }
 
+// The highest load on the route as it is today.
+pub fn Comparison.peak(self) -> Int { max(@before.peak, @after.peak) }
+
 pub fn Comparison.effect_on(self, journey: Journey) -> Effect {
   if journey.passes(@at) {
     :changes_bus

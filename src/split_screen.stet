@@ -79,10 +79,13 @@ fn show_comparison(accepted: JourneyTable, at: Size) {
   comparison = split.compare(accepted, at)
   broken = split.broken_journeys(accepted, at)
   width = max(widest([comparison.riders]), 6)
-  peak = max(comparison.before.peak, comparison.after.peak)
 
   summary_row(["", "", "Riders", "Peak", "Buses"], width, muted)
-  summary_row(["Today", "The whole route", "{comparison.riders}", "{peak}", ""], width, plain)
+  summary_row(
+    ["Today", "The whole route", "{comparison.riders}", "{comparison.peak()}", ""],
+    width,
+    plain,
+  )
   for half in [comparison.before, comparison.after] { half_row(accepted, half, width) }
   summary_row(["Lose", "Must change buses", "{comparison.changing}", "", ""], width, crossing)
 

@@ -53,3 +53,10 @@ test "the table underlines the journeys that the split breaks" {
   cells = runs.filter(run => run.text.starts_with("~") or run.text.starts_with("["))
   expect cells.filter(run => run.style.underline).map(run => run.text.trim()) == ["~10", "[20]"]
 }
+
+test "a comparison can't be saved without a mark, or while the counts conflict" {
+  var desk = open(four_stops())
+  expect desk.press("s").contains("Mark a split with m")
+  expect desk.press("{down}ms").contains("Saved the comparison")
+  expect desk.press("11\rs").contains("Reconcile the counts before")
+}

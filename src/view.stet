@@ -1,4 +1,5 @@
 // What surrounds every screen: the title, the prompt, the notices and the keys that they share.
+import io
 import extra/term_ui as ui
 import extra/tui { Style }
 import ./app { App, Question, Screen }
@@ -12,13 +13,13 @@ import ./study { Study }
 const page_rows = 10
 
 // This runs several times for each key, so the state only changes inside a handler.
-pub fn show(edit state: App) {
+pub fn show(edit state: App, save_report: fn(Str) -> Text fails io.Error) {
   ui.intercept_keys(_ => {
     state.notice = none
     false
   })
 
-  if state.prompt is none { handle_keys(edit state) }
+  if state.prompt is none { handle_keys(edit state, save_report) }
   ui.column(padding: (1, 0), () => {
     title_line(state)
     ui.separator()
@@ -38,7 +39,7 @@ pub fn show(edit state: App) {
   })
 }
 
-fn handle_keys(edit state: App) {
+fn handle_keys(edit state: App, save_report: fn(Str) -> Text fails io.Error) {
   if ui.is_pressed(:tab, help: "screen") { state.switch_screen(1) }
   if ui.is_pressed(:tab, mods: :shift) { state.switch_screen(-1) }
   match state.screen {
@@ -48,6 +49,7 @@ fn handle_keys(edit state: App) {
   }
 
   if ui.is_pressed(:char('m'), help: "mark split") { state.toggle_split() }
+  if ui.is_pressed(:char('s'), help: "save split") { state.save_comparison(save_report) }
 
   stop_count = state.study.route.stops.size
   if ui.is_pressed(:up) { state.move(-1, 0) }

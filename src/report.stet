@@ -1,0 +1,95 @@
+// A comparison as CSV for a spreadsheet. It has the counts and the surveys that it came from, so it
+// still makes sense after the route has been edited.
+import csv
+import ./estimate { Estimate }
+import ./journeys { JourneyTable }
+import ./route { Journey }
+import ./split { Comparison }
+
+// Excel needs this to read names that aren't in English.
+const byte_order_mark = "\u{feff}"
+
+const assumption =
+  "Today's buses are shared between the halves by peak load. Every link takes the same time."
+
+const rough_warning =
+  "Scaling didn't settle, so the estimates are rough. They still match every count."
+
+pub fn comparison_csv(found: Estimate, at: Size) -> Text {
+  require found.accepted.route.can_split_at(at)
+
+  comparison = split.compare(found.accepted, at)
+  var sheet = csv.Writer.for_people(',')
+  sheet.write_row(["Split at", found.accepted.route.label(at)])
+  sheet.write_row(["Assumption", assumption])
+  if not found.has_settled { sheet.write_row(["Warning", rough_warning]) }
+
+  sections = [
+    summary_rows(found.accepted, comparison),
+    stop_rows(found.accepted),
+    journey_rows(found.accepted, comparison),
+  ]
+
+  for rows in sections {
+    sheet.write_row(["", ""])
+    for row in rows { sheet.write_row(row) }
+  }
+
+  byte_order_mark + sheet.take_text()
+}
+
+fn summary_rows(accepted: JourneyTable, comparison: Comparison) -> List<List<Text>> {
+  observed = accepted.route
+  var rows: List<List<Text>> = [
+    ["Outcome", "Who", "Riders", "Peak load", "Buses"],
+    ["Today", "The whole route", "{comparison.riders}", "{comparison.peak()}"],
+  ]
+
+  for half in [comparison.before, comparison.after] {
+    who = "Within {observed.label(half.first)} to {observed.label(half.last)}"
+    rows.push([half.effect.verdict, who, "{half.riders}", "{half.peak}", half.service_text()])
+  }
+
+  rows.push(["Lose", "Must change buses", "{comparison.changing}"])
+  rows
+}
+
+fn stop_rows(accepted: JourneyTable) -> List<List<Text>> {
+  var rows: List<List<Text>> = [["Stop", "Name", "On", "Off", "Load leaving"]]
+  loads = accepted.route.loads()
+  for at, stop in accepted.route.stops {
+    rows.push(["{at + 1}", stop.name, "{stop.on}", "{stop.off}", "{loads[at]}"])
+  }
+
+  rows
+}
+
+// Surveys and estimates have separate columns, so that both stay numbers and still can't be
+// confused.
+fn journey_rows(accepted: JourneyTable, comparison: Comparison) -> List<List<Text>> {
+  observed = accepted.route
+  var rows: List<List<Text>> = [
+    ["From", "To", "Surveyed riders", "Estimated riders", "Outcome", "Why"],
+  ]
+  for from in 0..observed.stops.size {
+    for to in from + 1..observed.stops.size {
+      journey = Journey { from, to }
+      (surveyed, estimated): (Text, Text) = match accepted.figure(journey) {
+        :surveyed(riders) => ("{riders}", "")
+        :estimated(riders) => ("", "{riders}")
+      }
+
+      effect = comparison.effect_on(journey)
+      rows.push([
+        observed.label(from),
+        observed.label(to),
+        surveyed,
+        estimated,
+        effect.verdict,
+        effect.reason,
+      ])
+    }
+  }
+
+  rows
+}
