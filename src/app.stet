@@ -25,6 +25,8 @@ pub type Saving = saved | due | failed(reason: Text)
 pub data App {
   // This is shared, since the whole App is copied for each key.
   study: Frozen<Study>,
+  // The route as it was before each edit, oldest first.
+  history: List<Frozen<Route>> = [],
   saving: Saving = :saved,
   screen: Screen = :counts,
   // The selected stop, which is 0 while there are none.
@@ -90,10 +92,22 @@ fn parse_count(text: Str) -> Count? { Count.of(try text.parse_digits(10)) }
 
 fn App.refuse(edit self, reason: Str) { @notice = :refused(reason) }
 
-// Every edit goes through here, and works out the table again. One that fails changes nothing.
+// Every edit goes through here, so that it can be undone. One that fails changes nothing.
 fn App.change_route<E>(edit self, change: fn(edit Route) fails E) {
   var changed = @study.route
   change(edit changed)
+  if changed == @study.route { return }
+  @history.push(Frozen.of(@study.route))
+  @adopt(changed)
+}
+
+pub fn App.undo(edit self) {
+  earlier = @history.pop() else return @refuse("There's nothing to undo.")
+  @adopt(earlier)
+  @notice = :done("Undid the last edit.")
+}
+
+fn App.adopt(edit self, take changed: Route) {
   @study = Frozen.of(Study.new(changed))
   @saving = :due
   @move(0, 0)
@@ -133,7 +147,7 @@ pub fn App.remove_stop(edit self) {
     return @refuse(refusal.message)
   }
 
-  @notice = :done("Deleted {name}.")
+  @notice = :done("Deleted {name}. Press u to undo.")
 }
 
 // Says at once if the journey is locked, and not after the figure has been typed.

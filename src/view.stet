@@ -51,6 +51,8 @@ fn handle_keys(edit state: App, save_report: fn(Str) -> Text fails io.Error) {
   if ui.is_pressed(:char('m'), help: "mark split") { state.toggle_split() }
   if ui.is_pressed(:char('s'), help: "save split") { state.save_comparison(save_report) }
 
+  if ui.is_pressed(:char('u'), help: "undo") { state.undo() }
+
   stop_count = state.study.route.stops.size
   if ui.is_pressed(:up) { state.move(-1, 0) }
   if ui.is_pressed(:down) { state.move(1, 0) }

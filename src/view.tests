@@ -1,0 +1,71 @@
+// What has to hold on every screen, whatever is typed.
+import ./fixtures { invented_route, route_of }
+import ./keyboard { down, end, escape, left, open, right, up }
+import ./route { Route }
+
+// Each of these leaves no prompt open, so that a test knows what the next key means.
+table Action  | keys: Str {
+  next_screen | "\t"
+  go_up       | up
+  go_down     | down
+  go_left     | left
+  go_right    | right
+  go_to_end   | end
+  type_zero   | "0\r"
+  type_three  | "3\r"
+  add         | "aX\r"
+  insert      | "iY\r"
+  rename      | "rZ\r"
+  delete      | "d"
+  mark        | "m"
+  save        | "s"
+  undo        | "u"
+}
+
+fn surveys_by_name(observed: Route) -> List<(Text, Text, Int)> {
+  // A rename adds to the end of a name, so the first letter still says which stop it is.
+  initials = observed.stops.map(stop => "{stop.name.first_bytes(1)}")
+  observed.surveys.map(
+    (journey, riders) => (initials[journey.from], initials[journey.to], Int(riders))
+  )
+}
+
+test "no key changes a lock, apart from unlocking it or undoing" (
+  seed: u64,
+  actions: List<Action>,
+) {
+  var desk = open(invented_route(seed, 5, 6, 25))
+  for action in actions.first_items(40) {
+    locked = surveys_by_name(desk.state.study.route)
+    may_unlock = action is :undo or (action is :delete and desk.state.screen is :journeys)
+    _ = desk.press(action.keys + escape)
+    now = surveys_by_name(desk.state.study.route)
+    expect may_unlock or locked.all(survey => now.has(survey))
+  }
+}
+
+test "undo goes back through every edit" (seed: u64, size: u8, actions: List<Action>) {
+  original = invented_route(seed, size % 6, 6, 25)
+  var desk = open(original)
+  for action in actions.first_items(30) { _ = desk.press(action.keys + escape) }
+  expect desk.press("u".repeat(31)).contains("nothing to undo")
+  expect desk.state.study.route == original
+}
+
+test "undo brings back a deleted stop and its table, which have to be saved" {
+  var desk = open(route_of([(7, 0), (0, 7)]))
+  _ = desk.press("d")
+  desk.state.saving = :saved
+  expect desk.press("u\t").contains("~7") and desk.state.saving is :due
+}
+
+test "every screen can be drawn at any size" (
+  columns: u8,
+  rows: u8,
+  size: u8,
+  actions: List<Action>,
+) {
+  var desk = open(invented_route(1, size % 30, 900, 10), (Int(columns), Int(rows)))
+  for action in actions.first_items(10) { _ = desk.press(action.keys) }
+  for _ in Screen.all { expect desk.press("{escape}\t") succeeds }
+}
