@@ -3,6 +3,7 @@ import io
 import unicode
 import ./report
 import ./route { Count, Journey, Name, Refusal, Route, Stop, max_count }
+import ./route_file
 import ./study { Study }
 
 pub table Screen | title: Str {
@@ -35,6 +36,7 @@ pub data App {
   // The selected cell, which is outside the route while that has fewer than two stops.
   journey: Journey = Journey { from: 0, to: 1 },
   prompt: Prompt? = none,
+  is_showing_help: Bool = false,
   // What came of the last key.
   notice: Notice? = none,
 }
@@ -189,4 +191,12 @@ pub fn App.save_comparison(edit self, save: fn(Str) -> Text fails io.Error) {
   }
 
   @notice = :done("Saved the comparison as {name}, in the route's folder.")
+}
+
+const example: [u8] = embed "example.json"
+
+pub fn App.load_example(edit self) {
+  loaded = route_file.decode(example) catch _ { panic("the example is a valid route") }
+  @change_route((edit changed) => changed = loaded)
+  @notice = :done("The stops are real, but these counts and surveys are made up.")
 }

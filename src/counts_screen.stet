@@ -8,13 +8,22 @@ import ./drawing {
 
 const name_width = 24
 
+const welcome = """
+  Enter how many people got on and off at each stop, in the order that the
+  bus calls at them, and this will estimate who went where.
+
+  Press a to add the route's first stop, or e to try an example.
+  """
+
 pub fn handle_keys(edit state: App) {
   stop_count = state.study.route.stops.size
-  if ui.is_pressed(:char('a'), help: "add stop") {
-    state.ask(:new_stop(min(state.row + 1, stop_count)))
+  if ui.is_pressed(:char('a'), help: "add") { state.ask(:new_stop(min(state.row + 1, stop_count))) }
+
+  if stop_count == 0 {
+    if ui.is_pressed(:char('e'), help: "example") { state.load_example() }
+    return
   }
 
-  if stop_count == 0 { return }
   if ui.is_pressed(:char('i')) { state.ask(:new_stop(state.row)) }
   if ui.is_pressed(:char('r'), help: "rename") {
     state.ask(:name, state.study.route.stops[state.row].name)
@@ -30,7 +39,8 @@ pub fn handle_keys(edit state: App) {
 pub fn draw(edit frame: Frame, state: App) {
   stops = state.study.route.stops
   if stops.is_empty() {
-    return frame.put(0, 0, "Press a to add the route's first stop.", plain)
+    for y, line in welcome.lines() { frame.put(0, y + 1, line, plain) }
+    return
   }
 
   loads = state.study.route.loads()

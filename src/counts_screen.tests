@@ -52,3 +52,10 @@ test "estimates that didn't settle are called rough" {
   var desk = open(route_of([(big, 0), (big - 1, big - 1), (0, big)]))
   expect desk.press("").contains("its estimates are rough")
 }
+
+test "the example is reconciled, and can't replace a route" {
+  var desk = open(Route.new())
+  screen = desk.press("e")
+  expect screen.contains("AIIMS") and screen.contains("The table matches every count")
+  expect desk.press("rX\re").contains("ISBTX")
+}

@@ -14,7 +14,7 @@ const footer_rows = 3
 pub fn handle_keys(edit state: App) {
   if not state.study.route.is_journey(state.journey) { return }
 
-  if ui.is_pressed(:enter, help: "lock a survey") { state.ask_for_survey("") }
+  if ui.is_pressed(:enter, help: "lock") { state.ask_for_survey("") }
   if ui.is_pressed(:char('d'), help: "unlock") or ui.is_pressed(:delete) { state.unlock() }
   for digit in "0123456789".chars {
     if ui.is_pressed(:char(digit)) { state.ask_for_survey("{digit}") }

@@ -5,6 +5,7 @@ import extra/tui { Style }
 import ./app { App, Question, Screen }
 import ./counts_screen
 import ./drawing { bad, crossing, figure_style, good, muted, selected_if, strong, warning }
+import ./help
 import ./journeys_screen
 import ./split
 import ./split_screen
@@ -37,9 +38,13 @@ pub fn show(edit state: App, save_report: fn(Str) -> Text fails io.Error) {
     prompt_line(edit state)
     ui.key_help()
   })
+
+  if state.is_showing_help { help.dialog(edit state.is_showing_help) }
 }
 
 fn handle_keys(edit state: App, save_report: fn(Str) -> Text fails io.Error) {
+  if ui.is_pressed(:char('?'), help: "help") { state.is_showing_help = true }
+  if ui.is_pressed(:char('q'), help: "quit") { ui.quit() }
   if ui.is_pressed(:tab, help: "screen") { state.switch_screen(1) }
   if ui.is_pressed(:tab, mods: :shift) { state.switch_screen(-1) }
   match state.screen {
@@ -48,8 +53,8 @@ fn handle_keys(edit state: App, save_report: fn(Str) -> Text fails io.Error) {
     :split => {}
   }
 
-  if ui.is_pressed(:char('m'), help: "mark split") { state.toggle_split() }
-  if ui.is_pressed(:char('s'), help: "save split") { state.save_comparison(save_report) }
+  if ui.is_pressed(:char('m'), help: "split") { state.toggle_split() }
+  if ui.is_pressed(:char('s'), help: "save") { state.save_comparison(save_report) }
 
   if ui.is_pressed(:char('u'), help: "undo") { state.undo() }
 
@@ -62,7 +67,6 @@ fn handle_keys(edit state: App, save_report: fn(Str) -> Text fails io.Error) {
   if ui.is_pressed(:page_down) { state.move(page_rows, 0) }
   if ui.is_pressed(:home) { state.move(-stop_count, -stop_count) }
   if ui.is_pressed(:end) { state.move(stop_count, stop_count) }
-  if ui.is_pressed(:char('q'), help: "quit") { ui.quit() }
 }
 
 fn title_line(state: App) {

@@ -69,3 +69,10 @@ test "every screen can be drawn at any size" (
   for action in actions.first_items(10) { _ = desk.press(action.keys) }
   for _ in Screen.all { expect desk.press("{escape}\t") succeeds }
 }
+
+test "the help takes every key until it's closed" {
+  var desk = open(route_of([(7, 0), (0, 7)]))
+  expect desk.press("?d").contains("Rename or delete") and desk.state.study.route.stops.size == 2
+  expect not desk.press(each(escape, "?", "q")).contains("Rename or delete")
+  expect not desk.session.has_quit()
+}
