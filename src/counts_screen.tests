@@ -59,3 +59,8 @@ test "the example is reconciled, and can't replace a route" {
   expect screen.contains("AIIMS") and screen.contains("The table matches every count")
   expect desk.press("rX\re").contains("ISBTX")
 }
+
+test "a narrow screen never shows part of a number" {
+  var desk = open(route_of([(7777, 0), (0, 7777)]), (each(25..60), 24))
+  expect not desk.press("").replace("7777", "").contains("7")
+}

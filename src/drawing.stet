@@ -35,8 +35,10 @@ pub fn selected_if(is_selected: Bool, style: Style) -> Style {
   Style { ..style, reverse: is_selected }
 }
 
-// Writes text so that it ends just before the column `end`.
+// Writes text so that it ends just before the column `end`. If the frame is too narrow it's left
+// out, since part of a number would read as another number.
 pub fn put_right(edit frame: Frame, end: Int, row: Int, text: Str, style: Style) {
+  if end > frame.columns { return frame.put(frame.columns - 1, row, "…", muted) }
   frame.put(end - tui.display_width(text), row, text, style)
 }
 
