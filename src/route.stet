@@ -137,6 +137,11 @@ fn Journey.after_removal(self, at: Size) -> Journey {
 // Returns how many riders are aboard as the bus leaves each stop. A load is negative if more have
 // been counted off than on.
 pub fn Route.loads(self) -> List<Int> {
+  claim result.size == @stops.size
+  claim every at in 0..@stops.size {
+    result[at] == @stops[..at + 1].sum(stop => stop.on) - @stops[..at + 1].sum(stop => stop.off)
+  }
+
   var loads = List<Int>(), aboard = 0
   for stop in @stops {
     aboard += stop.on - stop.off

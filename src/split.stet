@@ -1,4 +1,5 @@
 // What would happen to riders if the route were run as two, which meet at one stop.
+import ./counting { riding_past }
 import ./journeys { Figure, JourneyTable }
 import ./route { Journey }
 
@@ -26,7 +27,23 @@ pub data Comparison { at: Size, riders: Int, changing: Int, before: Half, after:
 pub fn compare(accepted: JourneyTable, at: Size) -> Comparison {
   require accepted.route.can_split_at(at)
 
+  // **Those who change buses are just those who ride through the stop.** The others ride wholly
+  // before it or wholly after it, and every rider is counted once.
+  claim result.changing == riding_past(accepted.riders, at, at + 1)
+  claim result.before.riders == accepted.riders.sum(row => row[..at + 1].sum())
+  claim result.after.riders == accepted.riders[at..].sum(row => row.sum())
+  claim result.riders == accepted.riders.sum(row => row.sum())
+  claim result.before.riders + result.changing + result.after.riders == result.riders
+
+  // **Buses don't come from nowhere.** One half gains just when the other loses.
+  claim (result.before.effect is :shorter_wait) == (result.after.effect is :longer_wait)
+  claim (result.before.effect is :longer_wait) == (result.after.effect is :shorter_wait)
+
   stops = accepted.route.stops
+  proof counting.riding_past_by_counts(accepted.route, accepted.riders, at, at + 1)
+  proof counting.columns_add_up(accepted.route, accepted.riders, at + 1)
+  proof counting.rows_add_up(accepted.route, accepted.riders, at, stops.size)
+  proof counting.rows_add_up(accepted.route, accepted.riders, 0, stops.size)
   last = stops.size - 1
   loads = accepted.route.loads()
   peak_before = loads[..at].max() else panic("there's a link before the split")

@@ -1,0 +1,92 @@
+// Proofs that the counts alone say how many riders pass each place, whichever table fits them.
+import ./journeys { fits }
+import ./route { Count, Route }
+
+// The riders in a table who get on before the stop `on_before`, and off at `off_from` or later.
+pub spec fn riding_past(riders: [List<Count>], on_before: Int, off_from: Int) -> Int {
+  require 0 <= on_before <= riders.size, every row in riders { 0 <= off_from <= row.size }
+
+  riders[..on_before].sum(row => row[off_from..].sum())
+}
+
+pub proof fn riding_past_by_counts(
+  observed: Route,
+  riders: [List<Count>],
+  on_before: Int,
+  off_from: Int,
+) {
+  require fits(observed, riders), 0 <= on_before <= riders.size, 0 <= off_from <= riders.size
+  require off_from <= on_before + 1
+
+  claim riding_past(riders, on_before, off_from)
+    == observed.stops[..on_before].sum(stop => stop.on)
+      - observed.stops[..off_from].sum(stop => stop.off)
+  claim riding_past(riders, on_before, off_from) >= 0
+
+  rows_add_up(observed, riders, 0, on_before)
+  columns_add_up(observed, riders, off_from)
+  rows_cut_in_two(riders[..on_before], off_from)
+  later_rows_are_empty(observed, riders, on_before, off_from)
+}
+
+pub proof fn rows_add_up(observed: Route, riders: [List<Count>], first: Int, end: Int) {
+  require fits(observed, riders), 0 <= first <= end <= riders.size
+
+  claim riders[first..end].sum(row => row.sum()) == observed.stops[first..end].sum(stop => stop.on)
+
+  if end > first { rows_add_up(observed, riders, first, end - 1) }
+}
+
+pub proof fn columns_add_up(observed: Route, riders: [List<Count>], end: Int) {
+  require fits(observed, riders), 0 <= end <= riders.size
+
+  claim riders.sum(row => row[..end].sum()) == observed.stops[..end].sum(stop => stop.off)
+
+  if end > 0 {
+    columns_add_up(observed, riders, end - 1)
+    one_more_column(riders, end)
+  }
+}
+
+proof fn one_more_column(rows: [List<Count>], end: Int) {
+  require every row in rows { 0 < end <= row.size }
+
+  claim rows.sum(row => row[..end].sum())
+    == rows.sum(row => row[..end - 1].sum()) + rows.sum(row => row[end - 1])
+
+  if rows.size > 0 { one_more_column(rows[..rows.size - 1], end) }
+}
+
+proof fn rows_cut_in_two(rows: [List<Count>], cut: Int) {
+  require every row in rows { 0 <= cut <= row.size }
+
+  claim rows.sum(row => row.sum())
+    == rows.sum(row => row[..cut].sum()) + rows.sum(row => row[cut..].sum())
+
+  if rows.size > 0 { rows_cut_in_two(rows[..rows.size - 1], cut) }
+}
+
+// Nobody who gets on at `first` or later has got off before `end`.
+proof fn later_rows_are_empty(observed: Route, riders: [List<Count>], first: Int, end: Int) {
+  require fits(observed, riders),
+    0 <= first <= riders.size,
+    0 <= end <= riders.size,
+    end <= first + 1
+
+  claim riders[first..].sum(row => row[..end].sum()) == 0
+
+  prove every from in first..riders.size { riders[from][..end].sum() == 0 } by {
+    sum_bounds(riders[from][..end], count => count, 0, 0)
+  }
+
+  sum_bounds(riders[first..], row => row[..end].sum(), 0, 0)
+}
+
+// **The load that's shown is the table's.** It's the riders whose journeys use that link.
+pub proof fn load_is_riders_aboard(observed: Route, riders: [List<Count>], at: Size) {
+  require fits(observed, riders), at < riders.size
+
+  claim observed.loads()[at] == riding_past(riders, at + 1, at + 1)
+
+  riding_past_by_counts(observed, riders, at + 1, at + 1)
+}
