@@ -1,6 +1,6 @@
 // Proofs that the counts alone say how many riders pass each place, whichever table fits them.
 import ./journeys { fits }
-import ./route { Count, Route }
+import ./route { Count, Route, Stop }
 
 // The riders in a table who get on before the stop `on_before`, and off at `off_from` or later.
 pub spec fn riding_past(riders: [List<Count>], on_before: Int, off_from: Int) -> Int {
@@ -89,4 +89,26 @@ pub proof fn load_is_riders_aboard(observed: Route, riders: [List<Count>], at: S
   claim observed.loads()[at] == riding_past(riders, at + 1, at + 1)
 
   riding_past_by_counts(observed, riders, at + 1, at + 1)
+}
+
+// By each stop no more have got off than got on before it, and in the end everyone has.
+pub spec fn counts_agree(stops: [Stop]) -> Bool {
+  stops.sum(stop => stop.on) == stops.sum(stop => stop.off) and every at in 0..stops.size {
+    stops[..at + 1].sum(stop => stop.off) <= stops[..at].sum(stop => stop.on)
+  }
+}
+
+// **Counts that disagree have no table,** so reporting them is never a false alarm.
+pub proof fn only_agreeing_counts_fit(observed: Route, riders: [List<Count>]) {
+  require fits(observed, riders)
+
+  claim counts_agree(observed.stops)
+
+  riding_past_by_counts(observed, riders, riders.size, riders.size)
+  sum_bounds(riders, row => row[riders.size..].sum(), 0, 0)
+  prove every at in 0..riders.size {
+    observed.stops[..at + 1].sum(stop => stop.off) <= observed.stops[..at].sum(stop => stop.on)
+  } by {
+    riding_past_by_counts(observed, riders, at, at + 1)
+  }
 }

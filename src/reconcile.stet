@@ -2,6 +2,7 @@
 // fails to settle.
 import graph { Flow, Graph, Network }
 import ./conflict { Conflict, Stranded }
+import ./counting { counts_agree }
 import ./route { Count, Journey, Route }
 
 // What the surveys leave to be estimated: the other riders who got on and off at each stop, and the
@@ -23,9 +24,16 @@ pub fn reconcile(observed: Route) -> Remainder {
 
 // Looks for what's wrong with the counts themselves, whatever the surveys say.
 fn count_conflict(observed: Route) -> Conflict? {
+  claim (result is none) == counts_agree(observed.stops)
+
   stops = observed.stops
   var on = 0, off = 0
   for at, stop in stops {
+    invariant on == stops[..at].sum(each => each.on), off == stops[..at].sum(each => each.off)
+    invariant every done in 0..at {
+      stops[..done + 1].sum(each => each.off) <= stops[..done].sum(each => each.on)
+    }
+
     if stop.off > on - off { return :off_before_on(at, on - off) }
     on += stop.on
     off += stop.off

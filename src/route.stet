@@ -84,6 +84,8 @@ pub fn Route.insert_stop(edit self, at: Size, take stop: Stop) {
   // **Locks follow their stops.**
   claim every journey, riders in old @surveys {
     @surveys.get(journey.after_insertion(at)) == some(riders)
+      and @stops[journey.after_insertion(at).from] == (old @stops)[journey.from]
+      and @stops[journey.after_insertion(at).to] == (old @stops)[journey.to]
   }
 
   var surveys = Map<Journey, Count>()
@@ -102,6 +104,8 @@ pub fn Route.remove_stop(edit self, at: Size) {
   claim if succeeds {
     every journey, riders in old @surveys {
       @surveys.get(journey.after_removal(at)) == some(riders)
+        and @stops[journey.after_removal(at).from] == (old @stops)[journey.from]
+        and @stops[journey.after_removal(at).to] == (old @stops)[journey.to]
     }
   }
 
