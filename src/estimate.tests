@@ -57,3 +57,52 @@ test "the largest counts get a table, even if scaling can't settle" {
     route_of(List.filled(9, (big, Count(0))) + List.filled(9, (Count(0), big)))
   ).has_settled
 }
+
+test "a wrong survey gets a table, or a report that's true" (seed: u64, locks: List<(u8, u8, u8)>) {
+  var observed = invented_route(seed, 7, 8, 30)
+  for (from, to, riders) in locks.first_items(6) {
+    observed.lock(Journey { from: from % 7, to: to % 7 }, riders % 4) catch _ { continue }
+  }
+
+  surveyed_from = List.filled_by(
+    7,
+    at => observed.surveys
+      .map((journey, riders) => if journey.from == at { Int(riders) } else { 0 })
+      .sum(),
+  )
+  surveyed_to = List.filled_by(
+    7,
+    at => observed.surveys
+      .map((journey, riders) => if journey.to == at { Int(riders) } else { 0 })
+      .sum(),
+  )
+  left_on = List.filled_by(7, at => observed.stops[at].on - surveyed_from[at])
+  left_off = List.filled_by(7, at => observed.stops[at].off - surveyed_to[at])
+
+  _ = estimate(observed) catch found {
+    match found {
+      :surveys_exceed_on(at, surveyed) => {
+        expect surveyed == surveyed_from[at] and left_on[at] < 0
+      }
+      :surveys_exceed_off(at, surveyed) => {
+        expect surveyed == surveyed_to[at] and left_off[at] < 0
+      }
+      :stranded(stranded) => {
+        expect stranded.riders == stranded.origins.sum(at => left_on[at])
+        expect stranded.room == stranded.exits.sum(at => left_off[at])
+          and stranded.room < stranded.riders
+        for to in 0..7 {
+          is_reachable = stranded.origins.any(
+            from => from < to and not observed.surveys.has(Journey { from, to })
+          )
+          expect stranded.exits.has(to) == (is_reachable and left_off[to] > 0)
+        }
+      }
+      else => panic("the counts themselves came from real journeys")
+    }
+
+    return
+  }
+
+  expect left_on.all(left => left >= 0) and left_off.all(left => left >= 0)
+}
