@@ -7,8 +7,20 @@
 ## Rules that must always hold
 1. Nobody gets off before boarding, or at the stop where they boarded.
 2. An accepted table matches every stop's counts, in whole passengers.
-3. A survey figure that I've locked never changes, until I unlock it myself.
+3. A survey figure that I've locked never changes, until I unlock it or undo locking it.
 4. If my counts can't be reconciled I'm told why, and get no estimates. If they can be, I always get a table.
 5. I can always tell an estimated journey from an observed one, even without color.
 6. A split counts every rider once, and those who change buses are just those who ride through the split stop.
 7. What I've entered or saved is never lost without my being told.
+
+## Other rules
+- A folder holds one direction of one route, with at most one split. The split is at a stop other than the first or last, and both halves serve that stop.
+- A count or a survey is a whole number from 0 to 999,999,999, typed as digits only. A survey of 0 is a lock like any other.
+- Counts and locks that conflict are kept and saved. One conflict is reported at a time, and until it's mended there are no estimates and no comparison. Loads still come from the counts, and may be negative.
+- A stop with a locked journey can't be deleted. The split's mark is cleared if its stop is deleted or becomes an end.
+- Stop names can repeat, but can't be blank.
+- Scaling stops after about a second if it hasn't settled, or after 200 rounds if those take longer. The table still matches every count, and the screen and the CSV file call its estimates rough.
+- Undo goes back as far as the start of this run.
+- A saved comparison is never overwritten. In it, surveyed and estimated riders have separate columns.
+- Only one copy of the program can have a folder open. Edit route.json by hand only while none does. If that file isn't valid, the program says why, leaves it alone and exits with 1.
+- If a save fails, the screen says so, and it's tried again every 2 seconds. If it still fails at the end, the route is printed, and the program exits with 1.
