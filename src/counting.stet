@@ -23,6 +23,8 @@ pub proof fn riding_past_by_counts(
       - observed.stops[..off_from].sum(stop => stop.off)
   claim riding_past(riders, on_before, off_from) >= 0
 
+  // Take those who got on early, less those of them who got off early. That's everyone who got off
+  // early.
   rows_add_up(observed, riders, 0, on_before)
   columns_add_up(observed, riders, off_from)
   rows_cut_in_two(riders[..on_before], off_from)
@@ -42,19 +44,7 @@ pub proof fn columns_add_up(observed: Route, riders: [List<Count>], end: Int) {
 
   claim riders.sum(row => row[..end].sum()) == observed.stops[..end].sum(stop => stop.off)
 
-  if end > 0 {
-    columns_add_up(observed, riders, end - 1)
-    one_more_column(riders, end)
-  }
-}
-
-proof fn one_more_column(rows: [List<Count>], end: Int) {
-  require every row in rows { 0 < end <= row.size }
-
-  claim rows.sum(row => row[..end].sum())
-    == rows.sum(row => row[..end - 1].sum()) + rows.sum(row => row[end - 1])
-
-  if rows.size > 0 { one_more_column(rows[..rows.size - 1], end) }
+  if end > 0 { columns_add_up(observed, riders, end - 1) }
 }
 
 proof fn rows_cut_in_two(rows: [List<Count>], cut: Int) {
@@ -74,12 +64,6 @@ proof fn later_rows_are_empty(observed: Route, riders: [List<Count>], first: Int
     end <= first + 1
 
   claim riders[first..].sum(row => row[..end].sum()) == 0
-
-  prove every from in first..riders.size { riders[from][..end].sum() == 0 } by {
-    sum_bounds(riders[from][..end], count => count, 0, 0)
-  }
-
-  sum_bounds(riders[first..], row => row[..end].sum(), 0, 0)
 }
 
 // **The load that's shown is the table's.** It's the riders whose journeys use that link.
@@ -105,7 +89,6 @@ pub proof fn only_agreeing_counts_fit(observed: Route, riders: [List<Count>]) {
   claim counts_agree(observed.stops)
 
   riding_past_by_counts(observed, riders, riders.size, riders.size)
-  sum_bounds(riders, row => row[riders.size..].sum(), 0, 0)
   prove every at in 0..riders.size {
     observed.stops[..at + 1].sum(stop => stop.off) <= observed.stops[..at].sum(stop => stop.on)
   } by {

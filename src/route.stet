@@ -73,7 +73,8 @@ pub fn Route.mark_split(edit self, at: Size?) {
 pub fn Route.replace_stop(edit self, at: Size, take stop: Stop) {
   require at < @stops.size
 
-  claim identical(@surveys, old @surveys)
+  claim identical(@surveys, old @surveys), @stops.size == old @stops.size
+  claim every other in 0..@stops.size { other == at or @stops[other] == (old @stops)[other] }
 
   @stops[at] = stop
 }

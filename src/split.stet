@@ -42,8 +42,11 @@ pub fn compare(accepted: JourneyTable, at: Size) -> Comparison {
   stops = accepted.route.stops
   proof counting.riding_past_by_counts(accepted.route, accepted.riders, at, at + 1)
   proof counting.columns_add_up(accepted.route, accepted.riders, at + 1)
+
+  // The second half's riders, and then everyone, are the boardings of whole rows.
   proof counting.rows_add_up(accepted.route, accepted.riders, at, stops.size)
   proof counting.rows_add_up(accepted.route, accepted.riders, 0, stops.size)
+
   last = stops.size - 1
   loads = accepted.route.loads()
   peak_before = loads[..at].max() else panic("there's a link before the split")
