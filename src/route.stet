@@ -49,6 +49,8 @@ pub fn Route.lock(edit self, journey: Journey, riders: Count) {
     if fails or other != journey { @surveys.get(other) == (old @surveys).get(other) }
   }
 
+  claim @stops == old @stops, @split == old @split
+
   if not @is_journey(journey) { fail Refusal.not_a_journey }
   if @surveys.has(journey) { fail Refusal.locked }
   @surveys[journey] = riders
@@ -60,11 +62,15 @@ pub fn Route.unlock(edit self, journey: Journey) {
     if other != journey { @surveys.get(other) == (old @surveys).get(other) }
   }
 
+  claim @stops == old @stops, @split == old @split
+
   _ = @surveys.swap_remove(journey)
 }
 
 pub fn Route.mark_split(edit self, at: Size?) {
-  claim identical(@surveys, old @surveys)
+  claim fails == (at is some(stop) and not 0 < stop < @stops.size - 1)
+  claim @split == if succeeds { at } else { old @split }
+  claim @stops == old @stops, identical(@surveys, old @surveys)
 
   if at is some(stop) and not @can_split_at(stop) { fail Refusal.not_on_the_way }
   @split = at
@@ -74,6 +80,7 @@ pub fn Route.replace_stop(edit self, at: Size, take stop: Stop) {
   require at < @stops.size
 
   claim identical(@surveys, old @surveys), @stops.size == old @stops.size
+  claim @stops[at] == stop, @split == old @split
   claim every other in 0..@stops.size { other == at or @stops[other] == (old @stops)[other] }
 
   @stops[at] = stop
@@ -82,11 +89,24 @@ pub fn Route.replace_stop(edit self, at: Size, take stop: Stop) {
 pub fn Route.insert_stop(edit self, at: Size, take stop: Stop) {
   require at <= @stops.size
 
+  claim @stops == (old @stops)[..at] + [stop] + (old @stops)[at..]
+  claim match old @split {
+    some(marked) => @split is some(moved) and moved == if marked < at { marked } else { marked + 1 }
+    none => @split is none
+  }
+
   // **Locks follow their stops.**
   claim every journey, riders in old @surveys {
     @surveys.get(journey.after_insertion(at)) == some(riders)
       and @stops[journey.after_insertion(at).from] == (old @stops)[journey.from]
       and @stops[journey.after_insertion(at).to] == (old @stops)[journey.to]
+  }
+
+  // **No other lock appears.** The new stop has none, and the rest were there before it came.
+  claim every journey, riders in @surveys {
+    journey.from != at
+      and journey.to != at
+      and (old @surveys).get(journey.after_removal(at)) == some(riders)
   }
 
   var surveys = Map<Journey, Count>()
@@ -107,6 +127,24 @@ pub fn Route.remove_stop(edit self, at: Size) {
       @surveys.get(journey.after_removal(at)) == some(riders)
         and @stops[journey.after_removal(at).from] == (old @stops)[journey.from]
         and @stops[journey.after_removal(at).to] == (old @stops)[journey.to]
+    }
+  }
+
+  // **No other lock appears,** and no other stop goes.
+  claim if succeeds {
+    every journey, riders in @surveys {
+      (old @surveys).get(journey.after_insertion(at)) == some(riders)
+    }
+  }
+
+  claim if succeeds { @stops == (old @stops)[..at] + (old @stops)[at + 1..] }
+
+  // The mark stays with its stop, if that's still between two others.
+  claim if succeeds {
+    match old @split {
+      some(marked) if 1 < marked and at < marked => @split is some(moved) and moved == marked - 1
+      some(marked) if marked < at and marked < @stops.size - 1 => @split == old @split
+      else => @split is none
     }
   }
 
