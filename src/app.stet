@@ -23,22 +23,56 @@ pub type Notice = done(Text) | refused(Text)
 // Whether the file has the route as it is now.
 pub type Saving = saved | due | failed(reason: Text)
 
-pub data App {
+pub type App {
   // This is shared, since the whole App is copied for each key.
-  study: Frozen<Study>,
+  pub readonly study: Frozen<Study>,
   // The route as it was before each edit, oldest first.
   history: List<Frozen<Route>> = [],
-  saving: Saving = :saved,
-  screen: Screen = :counts,
+  pub readonly saving: Saving = :saved,
+  pub readonly screen: Screen = :counts,
   // The selected stop, which is 0 while there are none.
-  row: Size = 0,
-  side: Side = :on,
+  pub readonly row: Size = 0,
+  pub readonly side: Side = :on,
   // The selected cell, which is outside the route while that has fewer than two stops.
-  journey: Journey = Journey { from: 0, to: 1 },
-  prompt: Prompt? = none,
-  is_showing_help: Bool = false,
+  pub readonly journey: Journey = Journey { from: 0, to: 1 },
+  pub prompt: Prompt? = none,
+  pub is_showing_help: Bool = false,
   // What came of the last key.
-  notice: Notice? = none,
+  pub notice: Notice? = none,
+}
+  // **Every edit is due to be saved,** and only saving it says otherwise.
+  claim every method except [save_route] {
+    @saving is :due or (@study.route == old @study.route and @saving == old @saving)
+  }
+
+  // **Every edit can be undone.**
+  claim every pub method except [undo] {
+    if @study.route == old @study.route {
+      identical(@history, old @history)
+    } else {
+      identical(@history, old @history + [Frozen.of(old @study.route)])
+    }
+  }
+
+  // **Only unlocking or undoing takes a lock away.**
+  claim every pub method except [unlock, undo] { keeps_locks(old @study.route, @study.route) }
+
+// Whether each lock still has its figure, where it was or moved along by a stop that came or went.
+spec fn keeps_locks(before: Route, after: Route) -> Bool {
+  n = before.stops.size
+  any at in 0..=n {
+    every journey, riders in before.surveys {
+      moved = if after.stops.size > n {
+        journey.after_insertion(at)
+      } else if after.stops.size < n {
+        journey.after_removal(at)
+      } else {
+        journey
+      }
+
+      after.surveys.get(moved) == some(riders)
+    }
+  }
 }
 
 pub fn App.new(take route: Route) -> App { App { study: Frozen.of(Study.new(route)) } }
@@ -104,6 +138,13 @@ fn App.change_route<E>(edit self, change: fn(edit Route) fails E) {
 }
 
 pub fn App.undo(edit self) {
+  // **Undo takes back just the last edit.**
+  claim if old @history.is_empty() {
+    identical(@study.route, old @study.route) and @history.is_empty()
+  } else {
+    identical(@history + [Frozen.of(@study.route)], old @history)
+  }
+
   earlier = @history.pop() else return @refuse("There's nothing to undo.")
   @adopt(earlier)
   @notice = :done("Undid the last edit.")
@@ -125,11 +166,35 @@ fn App.add_stop(edit self, at: Size, name: Name) {
   (@row, @side) = (at, :on)
 }
 
-fn App.rename(edit self, name: Name) { @replace_stop(Stop { ..@study.route.stops[@row], name }) }
+fn App.selected_stop(self) -> Stop { @study.route.stops[@row] }
+
+// Whether the only difference between two routes is that the second has this stop at `at`.
+spec fn only_replaces(before: Route, after: Route, at: Size, stop: Stop) -> Bool {
+  at < before.stops.size
+    and after.stops == before.stops[..at] + [stop] + before.stops[at + 1..]
+    and after.surveys == before.surveys
+    and after.split == before.split
+}
+
+fn App.rename(edit self, name: Name) {
+  // **Renaming a stop loses no count.**
+  claim only_replaces(old @study.route, @study.route, old @row, Stop {
+    ..(old self).selected_stop(),
+    name,
+  })
+
+  @replace_stop(Stop { ..@selected_stop(), name })
+}
 
 // Moves on to the next count, so that a sheet can be typed straight through.
 fn App.set_count(edit self, count: Count) {
-  stop = @study.route.stops[@row]
+  // **Typing a count changes just the one that's selected.**
+  claim only_replaces(old @study.route, @study.route, old @row, match old @side {
+    :on => Stop { ..(old self).selected_stop(), on: count }
+    :off => Stop { ..(old self).selected_stop(), off: count }
+  })
+
+  stop = @selected_stop()
   match @side {
     :on => {
       @replace_stop(Stop { ..stop, on: count })
@@ -159,6 +224,18 @@ pub fn App.ask_for_survey(edit self, typed: Str) {
 }
 
 fn App.lock(edit self, riders: Count) {
+  // **A typed survey locks just the journey that's selected.**
+  claim if old @study.route.is_journey(@journey) and not old @study.route.surveys.has(@journey) {
+    @study.route.surveys.get(old @journey) == some(riders)
+  }
+
+  claim every other: Journey {
+    other == old @journey
+      or @study.route.surveys.get(other) == (old @study.route.surveys).get(other)
+  }
+
+  claim @study.route.stops == old @study.route.stops
+
   journey = @journey
   @change_route((edit changed) => changed.lock(journey, riders)) catch refusal {
     @refuse(refusal.message)
@@ -166,6 +243,14 @@ fn App.lock(edit self, riders: Count) {
 }
 
 pub fn App.unlock(edit self) {
+  // **Unlocking takes away just the lock that's selected.**
+  claim every each: Journey {
+    @study.route.surveys.get(each)
+      == if each == old @journey { none } else { (old @study.route.surveys).get(each) }
+  }
+
+  claim @study.route.stops == old @study.route.stops
+
   journey = @journey
   riders = @study.route.surveys.get(journey) else return @refuse("That journey isn't locked.")
   @change_route((edit changed) => changed.unlock(journey))
@@ -174,11 +259,24 @@ pub fn App.unlock(edit self) {
 
 // Marks the split at the stop of the selected row, or clears it if it's there already.
 pub fn App.toggle_split(edit self) {
+  claim @study.route.stops == old @study.route.stops,
+    @study.route.surveys == old @study.route.surveys
+
   at = if @screen is :journeys { @journey.from } else { @row }
   mark: Size? = if @study.route.split == at { none } else { at }
   @change_route((edit changed) => changed.mark_split(mark)) catch refusal {
     @refuse(refusal.message)
   }
+}
+
+// `save` writes the route to its file.
+pub fn App.save_route(edit self, save: fn(Route) fails io.Error) {
+  save(@study.route) catch e {
+    @saving = :failed("{e}")
+    return
+  }
+
+  @saving = :saved
 }
 
 // `save` writes the report to a new file, and returns its name.
@@ -196,6 +294,8 @@ pub fn App.save_comparison(edit self, save: fn(Str) -> Text fails io.Error) {
 const example: [u8] = embed "example.json"
 
 pub fn App.load_example(edit self) {
+  require @study.route.stops.is_empty()
+
   loaded = route_file.decode(example) catch _ { panic("the example is a valid route") }
   @change_route((edit changed) => changed = loaded)
   @notice = :done("The stops are real, but these counts and surveys are made up.")

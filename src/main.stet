@@ -32,8 +32,7 @@ fn autosave(path: Path, edit state: App) {
   }
 
   if is_due {
-    state.saving = :saved
-    folder.save_route(path, state.study.route) catch e { state.saving = :failed("{e}") }
+    state.save_route(observed => folder.save_route(path, observed))
   }
 }
 

@@ -163,14 +163,14 @@ pub fn Route.remove_stop(edit self, at: Size) {
   @split = if marked != at and 0 < moved < @stops.size - 1 { moved } else { none }
 }
 
-fn Journey.after_insertion(self, at: Size) -> Journey {
+pub fn Journey.after_insertion(self, at: Size) -> Journey {
   Journey {
     from: if @from >= at { @from + 1 } else { @from },
     to: if @to >= at { @to + 1 } else { @to },
   }
 }
 
-fn Journey.after_removal(self, at: Size) -> Journey {
+pub fn Journey.after_removal(self, at: Size) -> Journey {
   Journey {
     from: if @from > at { @from - 1 } else { @from },
     to: if @to > at { @to - 1 } else { @to },
