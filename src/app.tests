@@ -1,0 +1,169 @@
+// Types at the interface, and compares the route after each key with a plain model of it.
+import ./fixtures { invented_route, route_of }
+import ./keyboard { backspace, down, end, escape, home, left, open, page_down, page_up, right, up }
+
+// Each of these is followed by Esc, so that it leaves no prompt open.
+table Step    | keys: Str | down: Int | right: Int {
+  next_screen | "\t"      | 0         | 0
+  go_up       | up        | -1        | 0
+  go_down     | down      | 1         | 0
+  go_left     | left      | 0         | -1
+  go_right    | right     | 0         | 1
+  page_back   | page_up   | -10       | 0
+  page_on     | page_down | 10        | 0
+  go_home     | home      | -999      | -999
+  go_to_end   | end       | 999       | 999
+  type_zero   | "0\r"     | 0         | 0
+  type_twelve | "12\r"    | 0         | 0
+  abandon     | "7"       | 0         | 0
+  add         | "aX\r"    | 0         | 0
+  insert      | "iY\r"    | 0         | 0
+  rename      | "rZ\r"    | 0         | 0
+  delete      | "d"       | 0         | 0
+  mark        | "m"       | 0         | 0
+  save        | "s"       | 0         | 0
+  undo        | "u"       | 0         | 0
+}
+
+// Surveys and the split name their stops by id, so they don't have to be moved as the real ones do.
+data Entry { id: Int, name: Text, on: Int = 0, off: Int = 0 }
+data Sheet { entries: List<Entry>, surveys: Map<(Int, Int), Int>, split: Int? }
+
+data Model {
+  sheet: Sheet,
+  past: List<Sheet> = [],
+  screen: Int = 0,
+  row: Int = 0,
+  is_on_exits: Bool = false,
+  from: Int = 0,
+  to: Int = 1,
+}
+
+fn sheet_of(observed: Route, ids: [Int]) -> Sheet {
+  var sheet = Sheet { entries: [], surveys: Map(), split: observed.split.map(at => ids[at]) }
+  for at, Stop { name, on, off } in observed.stops {
+    sheet.entries.push(Entry { id: ids[at], name, on, off })
+  }
+
+  for journey, riders in observed.surveys {
+    sheet.surveys[(ids[journey.from], ids[journey.to])] = riders
+  }
+
+  sheet
+}
+
+fn Sheet.ids(self) -> List<Int> { @entries.map(entry => entry.id) }
+
+fn Sheet.is_on_the_way(self, id: Int) -> Bool {
+  @ids().find(id) is some(at) and at != 0 and at != @entries.size - 1
+}
+
+fn Model.perform(edit self, step: Step) {
+  before = @sheet
+  match step {
+    :next_screen => @screen = (@screen + 1) % 3
+    :undo => if @past.pop() is some(earlier) { @sheet = earlier }
+    :mark => @mark(if @screen == 1 { @from } else { @row })
+    else => if @screen == 0 { @edit_counts(step) } else if @screen == 1 { @edit_surveys(step) }
+  }
+
+  if step is not :undo and @sheet != before { @past.push(before) }
+  @move(step.down, step.right)
+}
+
+fn Model.move(edit self, rows: Int, columns: Int) {
+  if @screen == 1 { (@from, @to) = (@from + rows, @to + columns) } else { @row += rows }
+  if @screen == 0 and columns != 0 { @is_on_exits = columns > 0 }
+
+  n = @sheet.entries.size
+  @row = max(min(@row, n - 1), 0)
+  @from = max(min(@from, n - 2), 0)
+  @to = max(min(@to, n - 1), @from + 1)
+}
+
+fn Model.mark(edit self, at: Int) {
+  id = @sheet.entries.get(at)?.id else return
+  if @sheet.split == id {
+    @sheet.split = none
+  } else if @sheet.is_on_the_way(id) {
+    @sheet.split = id
+  }
+}
+
+fn Model.edit_counts(edit self, step: Step) {
+  n = @sheet.entries.size
+  if n == 0 and step is not :add { return }
+  match step {
+    :add => @add(min(@row + 1, n), "X")
+    :insert => @add(@row, "Y")
+    :rename => @sheet.entries[@row].name += "Z"
+    :type_zero => @count(0)
+    :type_twelve => @count(12)
+    :delete => {
+      id = @sheet.entries[@row].id
+      if @sheet.surveys.any((ends, _) => ends.0 == id or ends.1 == id) { return }
+      @sheet.entries.remove(@row)
+      if @sheet.split is some(marked) and not @sheet.is_on_the_way(marked) { @sheet.split = none }
+    }
+    else => {}
+  }
+}
+
+fn Model.add(edit self, at: Int, name: Str) {
+  @sheet.entries.insert(at, Entry { id: (@sheet.ids().max() else 0) + 1, name })
+  (@row, @is_on_exits) = (at, false)
+}
+
+fn Model.count(edit self, riders: Int) {
+  if not @is_on_exits {
+    @sheet.entries[@row].on = riders
+    @is_on_exits = true
+    return
+  }
+
+  @sheet.entries[@row].off = riders
+  if @row + 1 < @sheet.entries.size { (@row, @is_on_exits) = (@row + 1, false) }
+}
+
+fn Model.edit_surveys(edit self, step: Step) {
+  if @sheet.entries.size < 2 { return }
+  ends = (@sheet.entries[@from].id, @sheet.entries[@to].id)
+  match step {
+    :type_zero => _ = @sheet.surveys.get_or_insert(ends, 0)
+    :type_twelve => _ = @sheet.surveys.get_or_insert(ends, 12)
+    :delete => _ = @sheet.surveys.swap_remove(ends)
+    else => {}
+  }
+}
+
+test "each key changes just what it should" (seed: u64, size: u8, steps: List<Step>) {
+  original = invented_route(seed, size % 14, 20, 10)
+  var desk = open(original), file = original
+  var model = Model { sheet: sheet_of(original, List.filled_by(original.stops.size, at => at)) }
+  for step in steps.first_items(60) {
+    _ = desk.press(step.keys + escape)
+    model.perform(step)
+
+    // This saves only when it's due, as main does.
+    if desk.state.saving is :due { desk.state.save_route(observed => file = observed) }
+    expect file == desk.state.study.route and file.stops.size == model.sheet.entries.size
+    expect sheet_of(file, model.sheet.ids()) == model.sheet
+    expect desk.state.row == model.row
+    expect desk.state.journey == Journey { from: model.from, to: model.to }
+  }
+}
+
+test "renaming a stop keeps its counts, its locks and its mark" {
+  var desk = open(route_of([(9, 0), (2, 4), (0, 7)], [(0, 1, 4)]))
+  _ = desk.press("{down}mr{backspace}Ashram\r")
+  renamed = desk.state.study.route
+  expect renamed.stops[1] == Stop { name: "Ashram", on: 2, off: 4 }
+  expect renamed.surveys == Map.of_pairs([(Journey { from: 0, to: 1 }, Count(4))])
+    and renamed.split == 1
+}
+
+test "a stop can't be renamed to nothing" {
+  var desk = open(route_of([(7, 0), (0, 7)]))
+  expect desk.press("r{backspace} \r").contains("A stop needs a name.")
+  expect desk.state.study.route == route_of([(7, 0), (0, 7)])
+}
