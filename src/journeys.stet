@@ -70,6 +70,12 @@ pub fn Figure.text(self) -> Text {
   // **An estimate never looks like a survey,** even without color.
   claim result.starts_with("~") == (self is :estimated(_))
 
+  // **The number between the marks is the figure's own,** and a survey never looks like a count.
+  claim match self {
+    :surveyed(riders) => result.strip_prefix("[")?.strip_suffix("]")?.to_int() == some(riders)
+    :estimated(riders) => result.strip_prefix("~")?.to_int() == some(riders)
+  }
+
   match self {
     :surveyed(riders) => "[{riders}]"
     :estimated(riders) => "~{riders}"

@@ -34,6 +34,15 @@ pub fn Study.figure(self, journey: Journey) -> Figure? {
     some(:estimated(_)) | none => not @route.surveys.has(journey)
   }
 
+  // **Any other journey shows the table's figure,** whenever there's a table.
+  claim if not @route.surveys.has(journey) {
+    match @outcome {
+      :estimated(found) => result is some(:estimated(riders))
+        and riders == found.accepted.riders[journey.from][journey.to]
+      :unreconciled(_) => result is none
+    }
+  }
+
   match @outcome {
     :estimated(found) => found.accepted.figure(journey)
     :unreconciled(_) => Figure.surveyed(try @route.surveys.get(journey))
