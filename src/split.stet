@@ -1,7 +1,7 @@
 // What would happen to riders if the route were run as two, which meet at one stop.
 import ./counting { riding_past }
 import ./journeys { Figure, JourneyTable }
-import ./route { Journey }
+import ./route { Count, Journey }
 
 pub table Effect | verdict: Str | reason: Str {
   shorter_wait   | "Gain"       | "shorter wait"
@@ -24,6 +24,32 @@ pub data Half {
 // These totals follow from the counts alone. Only who the riders are is estimated.
 pub data Comparison { at: Size, riders: Int, changing: Int, before: Half, after: Half }
 
+// Whether the half's peak is the most that the table has aboard on any of its links.
+spec fn has_true_peak(half: Half, riders: [List<Count>]) -> Bool {
+  require half.last <= riders.size, every row in riders { half.last <= row.size }
+
+  (every link in half.first..half.last { riding_past(riders, link + 1, link + 1) <= half.peak })
+    and any link in half.first..half.last { riding_past(riders, link + 1, link + 1) == half.peak }
+}
+
+// Whether `half` says what it would get if today's buses were shared with `other`, so that both are
+// equally full at their busiest.
+spec fn has_fair_share(half: Half, other: Half) -> Bool {
+  (links, other_links) = (half.last - half.first, other.last - other.first)
+
+  // Its buses would come `planned / today` times as often as they do.
+  planned = half.peak * (links + other_links)
+  today = half.peak * links + other.peak * other_links
+  (half.effect is :shorter_wait) == (planned > today)
+    and (half.effect is :same_wait) == (planned == today)
+    and (half.effect is :longer_wait) == (planned < today)
+    and if today == 0 {
+      half.service_change == 0
+    } else {
+      -today <= 2 * (half.service_change * today - 100 * (planned - today)) <= today
+    }
+}
+
 pub fn compare(accepted: JourneyTable, at: Size) -> Comparison {
   require accepted.route.can_split_at(at)
 
@@ -39,6 +65,17 @@ pub fn compare(accepted: JourneyTable, at: Size) -> Comparison {
   claim (result.before.effect is :shorter_wait) == (result.after.effect is :longer_wait)
   claim (result.before.effect is :longer_wait) == (result.after.effect is :shorter_wait)
 
+  // The halves meet at the stop, and each has its own peak and its share of the buses.
+  claim result.at == at, result.before.first == 0, result.before.last == at
+  claim result.after.first == at, result.after.last == accepted.riders.size - 1
+  claim has_true_peak(result.before, accepted.riders), has_true_peak(result.after, accepted.riders)
+  claim has_fair_share(result.before, result.after), has_fair_share(result.after, result.before)
+
+  // **The most crowded link never loses buses.**
+  claim every half in [result.before, result.after] {
+    if half.peak == result.peak() { half.effect is not :longer_wait and half.service_change >= 0 }
+  }
+
   stops = accepted.route.stops
   proof counting.riding_past_by_counts(accepted.route, accepted.riders, at, at + 1)
   proof counting.columns_add_up(accepted.route, accepted.riders, at + 1)
@@ -49,6 +86,12 @@ pub fn compare(accepted: JourneyTable, at: Size) -> Comparison {
 
   last = stops.size - 1
   loads = accepted.route.loads()
+  prove every link in 0..last {
+    loads[link] == riding_past(accepted.riders, link + 1, link + 1)
+  } by {
+    counting.riding_past_by_counts(accepted.route, accepted.riders, link + 1, link + 1)
+  }
+
   peak_before = loads[..at].max() else panic("there's a link before the split")
   peak_after = loads[at..last].max() else panic("there's a link after the split")
 
@@ -103,6 +146,11 @@ fn percent_change(new: Int, today: Int) -> Int {
 pub fn Comparison.peak(self) -> Int { max(@before.peak, @after.peak) }
 
 pub fn Comparison.effect_on(self, journey: Journey) -> Effect {
+  // **A journey fares as the half that it stays in does,** and changes buses if it's in neither.
+  claim if journey.from < journey.to <= @at { result == @before.effect }
+  claim if @at <= journey.from < journey.to { result == @after.effect }
+  claim if journey.from < @at < journey.to { result is :changes_bus }
+
   if journey.passes(@at) {
     :changes_bus
   } else if journey.from < @at {
@@ -136,6 +184,12 @@ pub data BrokenJourneys {
 
 pub fn broken_journeys(accepted: JourneyTable, at: Size) -> BrokenJourneys {
   require accepted.route.can_split_at(at)
+
+  // Each journey that's listed rides through the stop, and has its own figure.
+  claim every (journey, figure) in result.journeys {
+    journey.from < at < journey.to < accepted.route.stops.size
+      and figure == accepted.figure(journey)
+  }
 
   var broken = BrokenJourneys {}
   for from in 0..at {

@@ -16,6 +16,13 @@ test "the busier half gains buses, and the quieter half loses them" {
   expect (found.before.service_text(), found.after.service_text()) == ("80% more", "40% fewer")
 }
 
+test "the second half gains if it's the busier, though it has fewer riders" {
+  found = compare(table_of(route_of([(40, 0), (40, 40), (60, 40), (0, 60)])), 2)
+  expect (found.before.riders, found.after.riders) == (80, 60)
+  expect (found.before.effect.verdict, found.before.service_text()) == ("Lose", "14% fewer")
+  expect (found.after.effect.verdict, found.after.service_text()) == ("Gain", "29% more")
+}
+
 test "equal halves keep today's service, even with no riders" {
   riders = each(0, 10)
   found = compare(table_of(route_of([(riders, 0), (riders, riders), (0, riders)])), 1)
@@ -55,6 +62,12 @@ test "the totals agree with following each journey" (seed: u64, size: u8, choice
   expect loads[..at].max() == found.before.peak and loads[at..].max() == found.after.peak
   broken = broken_journeys(accepted, at)
   expect broken.surveyed + broken.estimated == found.changing
+  expect broken.surveyed
+    == accepted.route.surveys
+      .map((journey, riders) => if journey.from < at < journey.to { Int(riders) } else { 0 })
+      .sum()
+  listed = broken.journeys.map(((_, figure)) => figure.riders())
+  expect listed.sum() == found.changing and listed.reversed().is_sorted() and not listed.has(0)
 
   // No buses are added or taken away, apart from rounding each half to a whole percent.
   extra_buses = found.before.service_change * at + found.after.service_change * (n - 1 - at)
