@@ -64,32 +64,43 @@ fn stop_rows(accepted: JourneyTable) -> List<List<Text>> {
   rows
 }
 
-// Surveys and estimates have separate columns, so that both stay numbers and still can't be
-// confused.
 fn journey_rows(accepted: JourneyTable, comparison: Comparison) -> List<List<Text>> {
-  observed = accepted.route
+  n = accepted.route.stops.size
   var rows: List<List<Text>> = [
     ["From", "To", "Surveyed riders", "Estimated riders", "Outcome", "Why"],
   ]
-  for from in 0..observed.stops.size {
-    for to in from + 1..observed.stops.size {
-      journey = Journey { from, to }
-      (surveyed, estimated): (Text, Text) = match accepted.figure(journey) {
-        :surveyed(riders) => ("{riders}", "")
-        :estimated(riders) => ("", "{riders}")
-      }
-
-      effect = comparison.effect_on(journey)
-      rows.push([
-        observed.label(from),
-        observed.label(to),
-        surveyed,
-        estimated,
-        effect.verdict,
-        effect.reason,
-      ])
+  for from in 0..n {
+    for to in from + 1..n {
+      rows.push(journey_row(accepted, comparison, Journey { from, to }))
     }
   }
 
   rows
+}
+
+fn journey_row(accepted: JourneyTable, comparison: Comparison, journey: Journey) -> List<Text> {
+  require accepted.route.is_journey(journey)
+
+  // **Surveys and estimates have separate columns,** so that both stay numbers and still can't be
+  // confused. A survey of 0 is a survey too.
+  claim result.size == 6 and match accepted.route.surveys.get(journey) {
+    some(locked) => result[2].to_int() == some(Int(locked)) and result[3].is_empty()
+    none => result[2].is_empty()
+      and result[3].to_int() == some(Int(accepted.riders[journey.from][journey.to]))
+  }
+
+  (surveyed, estimated): (Text, Text) = match accepted.figure(journey) {
+    :surveyed(riders) => ("{riders}", "")
+    :estimated(riders) => ("", "{riders}")
+  }
+
+  (observed, effect) = (accepted.route, comparison.effect_on(journey))
+  [
+    observed.label(journey.from),
+    observed.label(journey.to),
+    surveyed,
+    estimated,
+    effect.verdict,
+    effect.reason,
+  ]
 }

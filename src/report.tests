@@ -1,4 +1,4 @@
-import ./fixtures { route_of }
+import ./fixtures { invented_route, route_of }
 import ./route { Stop }
 
 test "a comparison has the outcome, the counts and every journey" {
@@ -28,6 +28,51 @@ test "a comparison has the outcome, the counts and every journey" {
     C (stop 3),D (stop 4),,5,Lose,longer wait
 
     """
+}
+
+test "a survey of 0 is in the column of surveys, and an estimate of 0 isn't" {
+  observed = route_of([(5, 0), (0, 5), (0, 0)], [(0, 2, 0)])
+  sheet = comparison_csv(estimate.estimate(observed), 1)
+  expect sheet.contains("A (stop 1),C (stop 3),0,,") and sheet.contains("B (stop 2),C (stop 3),,0,")
+}
+
+test "a comparison reads back as the counts and the table" (
+  seed: u64,
+  size: u8,
+  choice: u8,
+  busiest: u8,
+) {
+  n = 3 + Int(size) % 10
+  at = 1 + Int(choice) % (n - 2)
+  observed = invented_route(seed, n, busiest, 40)
+  found = estimate.estimate(observed)
+  rows = csv.rows(comparison_csv(found, at), ',')
+  first_stop = (rows.find_where(row => row[0] == "Stop") else panic("it has no stops")) + 1
+  first_journey = (rows.find_where(row => row[0] == "From") else panic("it has no journeys")) + 1
+  expect rows.size == first_journey + n * (n - 1) / 2
+
+  // The summary's rows for the two halves come just before those who change, a gap and a heading.
+  (before, after) = (rows[first_stop - 5], rows[first_stop - 4])
+  var next = first_journey, aboard = 0
+  for from, stop in observed.stops {
+    aboard += stop.on - stop.off
+    expect rows[first_stop + from]
+      == ["{from + 1}", stop.name, "{stop.on}", "{stop.off}", "{aboard}"]
+    for to in from + 1..n {
+      row = rows[next]
+      next += 1
+      expect row[0].ends_with("(stop {from + 1})") and row[1].ends_with("(stop {to + 1})")
+      match observed.surveys.get(Journey { from, to }) {
+        some(locked) => { expect row[2] == "{locked}" and row[3] == "" }
+        none => {
+          expect row[2] == "" and row[3] == "{found.accepted.riders[from][to]}"
+        }
+      }
+
+      expect row[4] == if to <= at { before[0] } else if from >= at { after[0] } else { "Lose" }
+      expect (row[5] == "must change buses") == (from < at < to)
+    }
+  }
 }
 
 test "a stop's name can't run as a formula or break a row" {
