@@ -1,4 +1,4 @@
-import ./fixtures { route_of }
+import ./fixtures { invented_route, route_of }
 import ./keyboard { backspace, down, end, escape, open, right }
 import ./route { Route }
 
@@ -38,6 +38,28 @@ test "a stop needs a name, and Esc leaves things as they were" {
 test "a long route scrolls to the selection" {
   var desk = open(route_of(List.filled(60, (0, 0))))
   expect not desk.press("").contains("60 H") and desk.press(end).contains("60 H")
+}
+
+test "wherever the list has scrolled to, each stop has its own counts and load" {
+  observed = invented_route(1, 40, 900, 0)
+  var desk = open(observed)
+  is_on_exits = each(false, true)
+  if is_on_exits { _ = desk.press(right) }
+  for selected, stop in observed.stops {
+    screen = desk.press("")
+    for line in screen.lines() {
+      words = line.words().list()
+      at = (words.first()?.to_int() else continue) - 1
+      shown = observed.stops[at]
+      expect words[1..4].join(" ") == "{shown.name} {shown.on} {shown.off}"
+      load = observed.stops[..=at].sum(each => each.on - each.off)
+      expect if at == 39 { words.size == 4 } else { words[4] == "{load}" }
+    }
+
+    expect screen.contains("\n{selected + 1} {stop.name} ")
+    expect desk.highlights() == ["{if is_on_exits { stop.off } else { stop.on }}"]
+    _ = desk.press(down)
+  }
 }
 
 test "a conflict is reported as soon as it's typed, and goes when it's mended" {

@@ -1,5 +1,5 @@
 import ./fixtures { invented_route, route_of }
-import ./keyboard { Desk, down, end, left, open, right, up }
+import ./keyboard { Desk, down, end, left, open, right, up, word_at }
 
 fn open_four_stops(surveys: [(Size, Size, route.Count)] = []) -> Desk {
   var desk = open(route_of([(100, 0), (30, 40), (10, 30), (0, 70)], surveys))
@@ -59,4 +59,82 @@ test "a large table scrolls both ways" {
   expect desk.press("\t").contains("›")
   screen = desk.press(end)
   expect screen.contains("‹") and screen.contains("59 G") and not screen.contains("›")
+}
+
+// What a cell has to show, worked out from the locks and the table and not by the screen's helpers.
+fn expected_cell(desk: Desk, from: Size, to: Size) -> Text {
+  if to <= from { return "" }
+  if desk.state.study.route.surveys.get(Journey { from, to }) is some(locked) {
+    return "[{locked}]"
+  }
+
+  :estimated(found) = desk.state.study.outcome else return "?"
+  "~{found.accepted.riders[from][to]}"
+}
+
+// Reads the screen as the planner does, by the stops' numbers along its top and down its side.
+fn expect_true_table(edit desk: Desk) {
+  (stops, selected) = (desk.state.study.route.stops, desk.state.journey)
+  screen = desk.frame().text()
+  lines = screen.lines()
+  (numbers, names) = (lines[2], lines[3])
+  off_y = lines.find_where(line => line.trim().starts_with("Off")) else panic("there's no Off row")
+  on_column = (names.find_bytes(" On") else panic("there's no On column")) + 2
+
+  var origins = List<(Size, Str)>()
+  for line in lines[4..off_y] {
+    from = (word_at(line, 2).to_int() else panic("a row has no number")) - 1
+    expect word_at(line, 4) == stops[from].name and word_at(line, on_column) == "{stops[from].on}"
+    origins.push((from, line))
+  }
+
+  var is_selection_shown = false
+  for column in 0..numbers.char_count() {
+    // A column's digits all end where its stop's number does.
+    if word_at(numbers, column + 1) != "" { continue }
+    to = (word_at(numbers, column).to_int() else continue) - 1
+    expect word_at(names, column) == stops[to].name
+    expect word_at(lines[off_y], column) == "{stops[to].off}"
+    expect word_at(lines[off_y + 1], column) == "{stops[..to].sum(stop => stop.on - stop.off)}"
+    for (from, line) in origins {
+      expect word_at(line, column) == expected_cell(desk, from, to)
+      if Journey { from, to } == selected { is_selection_shown = true }
+    }
+  }
+
+  cell = expected_cell(desk, selected.from, selected.to)
+  expect is_selection_shown and desk.highlights() == [cell]
+  expect lines.any(line => {
+    line.trim().starts_with(if cell == "?" { "No estimate" } else { cell })
+      and line.ends_with(
+        "(stop {selected.from + 1}) to {stops[selected.to].name} (stop {selected.to + 1})"
+      )
+  })
+}
+
+test "wherever the table has scrolled to, every figure is under its own stops" {
+  var observed = invented_route(1, 22, 900, 20)
+  has_conflict = each(false, true)
+  if has_conflict {
+    observed.replace_stop(0, route.Stop { ..observed.stops[0], off: 1 })
+  }
+
+  var desk = open(observed, each((80, 20), (64, 16)))
+  _ = desk.press("\t")
+  for from in 0..21 {
+    for to in from + 1..22 {
+      expect desk.state.journey == Journey { from, to }
+      expect_true_table(edit desk)
+      _ = desk.press(right)
+    }
+
+    _ = desk.press(down + left.repeat(22))
+  }
+}
+
+test "a survey that's typed after scrolling locks the journey that's shown" {
+  var desk = open(invented_route(1, 40, 900, 0))
+  _ = desk.press("\t{down.repeat(24)}{right.repeat(6)}0\r")
+  expect desk.state.study.route.surveys.keys() == [Journey { from: 24, to: 31 }]
+  expect_true_table(edit desk)
 }

@@ -34,3 +34,18 @@ pub fn Desk.press(edit self, keys: Str) -> Text {
   screen = @frame().text()
   screen.lines().map(line => line.words().list().join(" ")).join("\n")
 }
+
+// Returns the word that has a character in this column of a line, or "" if that's blank.
+pub fn word_at(line: Str, column: Size) -> Text {
+  chars = line.char_list()
+  if column >= chars.size { return "" }
+  start = chars[..=column].find_last_where(char => char == ' ').map(at => at + 1) else 0
+  end_at = chars[column..].find(' ').map(at => column + at) else chars.size
+  chars[min(start, end_at)..end_at].map(char => "{char}").join("")
+}
+
+// Returns the text of each run of cells that's in reverse video, apart from the screen's title.
+pub fn Desk.highlights(edit self) -> List<Text> {
+  runs = @frame().runs()[1..].flat_map(row => row)
+  runs.filter(run => run.style.reverse).map(run => "{run.text.trim()}")
+}

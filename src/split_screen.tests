@@ -1,4 +1,5 @@
-import ./fixtures { route_of }
+import ./estimate
+import ./fixtures { invented_route, route_of }
 import ./keyboard { down, open, up }
 import ./route { Route }
 
@@ -11,6 +12,59 @@ test "each stop shows what a split there would do" {
   screen = desk.press("\t\t")
   expect screen.contains("2 B 90 15 30 █") and screen.contains("3 C 105 5 25 █")
   expect screen.contains("press m to mark")
+}
+
+// Returns how many would wait less, wait longer and change buses, by following each journey.
+fn outcomes_by_hand(riders: [List<route.Count>], at: Size) -> Text {
+  n = riders.size
+  var loads = List.filled(n, 0), before = 0, after = 0, changing = 0
+  for from in 0..n {
+    for to in from + 1..n {
+      count = riders[from][to]
+      for link in from..to { loads[link] += count }
+      if to <= at {
+        before += count
+      } else if from >= at {
+        after += count
+      } else {
+        changing += count
+      }
+    }
+  }
+
+  lead = (loads[..at].max() else 0) - (loads[at..].max() else 0)
+  (less, longer) = if lead > 0 {
+    (before, after)
+  } else if lead < 0 {
+    (after, before)
+  } else {
+    (0, 0)
+  }
+
+  "{less} {longer} {changing}"
+}
+
+test "wherever the list has scrolled to, each stop has its own outcomes" {
+  observed = invented_route(1, 30, 900, 10)
+  riders = estimate.estimate(observed).accepted.riders
+  var desk = open(observed)
+  _ = desk.press("\t\t")
+  for selected, stop in observed.stops {
+    screen = desk.press("")
+    for line in screen.lines() {
+      words = line.words().list()
+      at = (words.first()?.to_int() else continue) - 1
+      expect words[1] == observed.stops[at].name
+      expect if at is 0 | 29 {
+        words.size == 2
+      } else {
+        words[2..5].join(" ") == outcomes_by_hand(riders, at)
+      }
+    }
+
+    expect screen.contains("\n{selected + 1} {stop.name}") and desk.highlights() == ["{stop.name}"]
+    _ = desk.press(down)
+  }
 }
 
 test "marking a split shows who gains and who loses" {
