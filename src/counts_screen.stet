@@ -3,7 +3,8 @@ import extra/term_ui as ui
 import extra/tui { Frame, Style }
 import ./app { App, Side }
 import ./drawing {
-  bad, bar, count_style, muted, plain, put_right, put_stop, selected_if, strong, widest, window,
+  bad, bar, count_style, muted, plain, put_left, put_right, put_stop, selected_if, strong, widest,
+  window,
 }
 
 const name_width = 24
@@ -71,7 +72,7 @@ pub fn draw(edit frame: Frame, state: App) {
   }
 
   totals_y = end - first + 1
-  frame.put(name_at, totals_y, "All {stops.size.with_noun("stop", "stops")}", strong)
+  put_left(edit frame, name_at, totals_y, "All {stops.size.with_noun("stop", "stops")}", strong)
   put_right(edit frame, on_end, totals_y, "{total_on} ", strong)
   put_right(edit frame, off_end, totals_y, "{total_off} ", strong)
 }

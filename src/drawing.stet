@@ -1,5 +1,6 @@
 // The styles and the small drawing jobs that the screens share.
-import extra/tui { Frame, Style }
+import extra/term_ui as ui
+import extra/tui { Frame, Run, Style }
 import ./app { Side }
 import ./journeys { Figure }
 import ./route { Route }
@@ -35,11 +36,41 @@ pub fn selected_if(is_selected: Bool, style: Style) -> Style {
   Style { ..style, reverse: is_selected }
 }
 
-// Writes text so that it ends just before the column `end`. If the frame is too narrow it's left
-// out, since part of a number would read as another number.
+const digits = ascii_set("0123456789")
+
+// Cuts text down to `width` columns. A number at the cut goes altogether, since part of it would
+// read as another number.
+pub fn shorten(text: Str, width: Int) -> Text {
+  if tui.display_width(text) <= width { return text }
+  if width <= 0 { return "" }
+  "{tui.truncate(text, width).trim_suffix("…").trim_end_chars(digits)}…"
+}
+
+// Writes text from the column `start`, and shortens it if it would reach the frame's last column.
+pub fn put_left(edit frame: Frame, start: Int, row: Int, text: Str, style: Style) {
+  room = frame.columns - start
+  if tui.display_width(text) < room { return frame.put(start, row, text, style) }
+  frame.put(start, row, shorten("{text} ", room), style)
+}
+
+// Writes text so that it ends just before the column `end`, or leaves it out if the frame is too
+// narrow. The last column is kept for the ellipsis that says so, which mustn't cover a digit.
 pub fn put_right(edit frame: Frame, end: Int, row: Int, text: Str, style: Style) {
-  if end > frame.columns { return frame.put(frame.columns - 1, row, "…", muted) }
+  if end >= frame.columns { return frame.put(frame.columns - 1, row, "…", muted) }
   frame.put(end - tui.display_width(text), row, text, style)
+}
+
+// Like `ui.text`, but it never breaks a number across rows. It leaves the last of its `columns`
+// free, since a screen that's too short for all the rows puts an ellipsis there.
+pub fn paragraph(text: Str, columns: Size, style: Style) {
+  width = max(columns - 1, 1)
+  words = text.split(' ').map(word => {
+    if word.get(0) is some('0'..='9') { shorten(word, width) } else { "{word}" }
+  })
+
+  rows = tui.wrap([Run { text: words.join(" ") }], width)
+  lines = rows.map(row => "{row.map(run => run.text).join("").trim_end()}")
+  ui.text(lines.join("\n"), style: style)
 }
 
 // Writes a stop's number and name at the start of a row, with a diamond if the split is there.
@@ -54,7 +85,7 @@ pub fn put_stop(
   number_end = widest([observed.stops.size])
   put_right(edit frame, number_end, row, "{at + 1}", muted)
   if observed.split == at { frame.put(number_end, row, "◆", crossing) }
-  frame.put(number_end + 1, row, tui.truncate(observed.stops[at].name, name_width), style)
+  put_left(edit frame, number_end + 1, row, shorten(observed.stops[at].name, name_width), style)
 }
 
 // Returns the items to draw, as a first and an end, so that the selected one is near the middle.
@@ -79,3 +110,5 @@ pub fn widest(numbers: [Int]) -> Size { numbers.map(number => "{number}".size).m
 expect window(10, 0, 4) == (0, 4) and window(10, 5, 4) == (3, 7) and window(10, 9, 4) == (6, 10)
 expect window(3, 2, 9) == (0, 3)
 expect bar(10, 10, 2) == "██" and bar(3, 4, 2) == "█▌" and bar(1, 1000, 2) == "▏"
+expect shorten("Sector 21", 9) == "Sector 21" and shorten("Sector 21 West", 9) == "Sector …"
+expect shorten("~333", 3) == "~…" and shorten("333", 1) == "…" and shorten("333", 0) == ""

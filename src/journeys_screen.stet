@@ -3,7 +3,8 @@ import extra/term_ui as ui
 import extra/tui { Frame, Style }
 import ./app { App }
 import ./drawing {
-  count_style, figure_style, muted, plain, put_right, put_stop, strong, widest, window,
+  count_style, figure_style, muted, plain, put_left, put_right, put_stop, shorten, strong, widest,
+  window,
 }
 import ./route { Journey }
 
@@ -65,7 +66,7 @@ pub fn draw(edit frame: Frame, state: App) {
       edit frame,
       end - 1,
       1,
-      tui.truncate(stops[to].name, width - 1),
+      shorten(stops[to].name, width - 1),
       heading(to == state.journey.to),
     )
     for from in top..min(bottom, to) {
@@ -76,7 +77,11 @@ pub fn draw(edit frame: Frame, state: App) {
     put_right(edit frame, end - 1, off_y + 1, "{loads[to - 1]}", plain)
   }
 
-  frame.put(0, frame.rows - 1, describe_selection(state), plain)
+  // On a screen that's too short for it, this would cover part of the table.
+  last_y = frame.rows - 1
+  if last_y > off_y + 1 {
+    put_left(edit frame, 0, last_y, describe_selection(state), plain)
+  }
 }
 
 fn heading(is_selected: Bool) -> Style { Style { bold: is_selected, underline: is_selected } }

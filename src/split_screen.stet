@@ -3,13 +3,19 @@ import extra/term_ui as ui
 import extra/tui { Frame, Style }
 import ./app { App }
 import ./drawing {
-  bar, crossing, figure_style, good, muted, plain, put_right, put_stop, warning, widest, window,
+  bar, crossing, figure_style, good, muted, plain, put_left, put_right, put_stop, shorten, warning,
+  widest, window,
 }
 import ./journeys { Figure, JourneyTable }
-import ./split { Effect, Half }
+import ./split { BrokenJourneys, Comparison, Effect, Half }
 
 const name_width = 24
 const most_journeys_listed = 3
+const verdict_width = 7
+const buses_width = 15
+
+// The comparison starts with a heading, today's route, the two halves and those who change.
+const summary_rows = 5
 
 pub fn show(state: App) {
   observed = state.study.route
@@ -75,63 +81,98 @@ fn draw_candidates(edit frame: Frame, accepted: JourneyTable, selected: Size) {
   }
 }
 
+// This is drawn by hand, since a row of labels would cut its numbers short on a narrow screen.
 fn show_comparison(accepted: JourneyTable, at: Size) {
-  comparison = split.compare(accepted, at)
   broken = split.broken_journeys(accepted, at)
-  width = max(widest([comparison.riders]), 6)
-
-  summary_row(["", "", "Riders", "Peak", "Buses"], width, muted)
-  summary_row(
-    ["Today", "The whole route", "{comparison.riders}", "{comparison.peak()}", ""],
-    width,
-    plain,
-  )
-  for half in [comparison.before, comparison.after] { half_row(accepted, half, width) }
-  summary_row(["Lose", "Must change buses", "{comparison.changing}", "", ""], width, crossing)
-
-  ui.row(gap: 1, padding: (7, 0), () => {
-    figure_label(:surveyed(broken.surveyed))
-    ui.label("surveyed and")
-    figure_label(:estimated(broken.estimated))
-    ui.label(if broken.journeys.is_empty() { "estimated" } else { "estimated, led by:" })
+  height = summary_rows + 1 + min(broken.journeys.size, most_journeys_listed)
+  ui.canvas(height: :fixed(height), (edit frame) => {
+    draw_summary(edit frame, accepted, split.compare(accepted, at))
+    draw_broken(edit frame, accepted, broken)
   })
-
-  for (journey, figure) in broken.journeys.first_items(most_journeys_listed) {
-    ui.row(gap: 1, padding: (9, 0), () => {
-      figure_label(figure)
-      ui.label(
-        "{accepted.route.stops[journey.from].name} to {accepted.route.stops[journey.to].name}"
-      )
-    })
-  }
 }
 
-fn half_row(accepted: JourneyTable, half: Half, width: Size) {
-  (first, last) = (accepted.route.stops[half.first], accepted.route.stops[half.last])
-  style = match half.effect {
-    :shorter_wait => good
-    :same_wait => plain
-    :longer_wait | :changes_bus => warning
-  }
+data SummaryRow {
+  verdict: Text,
+  who: Text,
+  riders: Text,
+  peak: Text = "",
+  buses: Text = "",
+  style: Style,
+}
 
-  cells: [Str; 5] = [
-    half.effect.verdict,
-    "{first.name} to {last.name}",
-    "{half.riders}",
-    "{half.peak}",
-    half.service_text(),
+fn draw_summary(edit frame: Frame, accepted: JourneyTable, comparison: Comparison) {
+  rows: [SummaryRow; summary_rows] = [
+    SummaryRow {
+      verdict: "",
+      who: "",
+      riders: "Riders",
+      peak: "Peak",
+      buses: "Buses",
+      style: muted,
+    },
+    SummaryRow {
+      verdict: "Today",
+      who: "The whole route",
+      riders: "{comparison.riders}",
+      peak: "{comparison.peak()}",
+      style: plain,
+    },
+    half_row(accepted, comparison.before),
+    half_row(accepted, comparison.after),
+    SummaryRow {
+      verdict: "Lose",
+      who: "Must change buses",
+      riders: "{comparison.changing}",
+      style: crossing,
+    },
   ]
-  summary_row(cells, width, style)
+
+  // The names take what the numbers leave.
+  width = max(widest([comparison.riders]), 6) + 1
+  who_width = max(frame.columns - 1 - verdict_width - 2 * width - buses_width, 1)
+  riders_end = verdict_width + who_width + width
+  for y, row in rows {
+    frame.put(0, y, row.verdict, row.style)
+    put_left(edit frame, verdict_width, y, shorten(row.who, who_width), row.style)
+    put_right(edit frame, riders_end, y, row.riders, row.style)
+    put_right(edit frame, riders_end + width, y, row.peak, row.style)
+    put_right(edit frame, riders_end + width + buses_width, y, row.buses, row.style)
+  }
 }
 
-fn summary_row(cells: [Str; 5], number_width: Size, style: Style) {
-  ui.row(gap: 1, () => {
-    ui.label(cells[0], style: style, width: :fixed(6))
-    ui.label(cells[1], style: style, width: :fill)
-    ui.label(cells[2], style: style, align: :right, width: :fixed(number_width))
-    ui.label(cells[3], style: style, align: :right, width: :fixed(number_width))
-    ui.label(cells[4], style: style, align: :right, width: :fixed(14))
-  })
+fn half_row(accepted: JourneyTable, half: Half) -> SummaryRow {
+  (first, last) = (accepted.route.stops[half.first], accepted.route.stops[half.last])
+  SummaryRow {
+    verdict: half.effect.verdict,
+    who: "{first.name} to {last.name}",
+    riders: "{half.riders}",
+    peak: "{half.peak}",
+    buses: half.service_text(),
+    style: match half.effect {
+      :shorter_wait => good
+      :same_wait => plain
+      :longer_wait | :changes_bus => warning
+    },
+  }
 }
 
-fn figure_label(figure: Figure) { ui.label(figure.text(), style: figure_style(figure)) }
+fn draw_broken(edit frame: Frame, accepted: JourneyTable, broken: BrokenJourneys) {
+  ending: Str = if broken.journeys.is_empty() { "estimated" } else { "estimated, led by:" }
+  next =
+    put_figure(edit frame, verdict_width, summary_rows, :surveyed(broken.surveyed), "surveyed and")
+  _ = put_figure(edit frame, next, summary_rows, :estimated(broken.estimated), ending)
+
+  stops = accepted.route.stops
+  for rank, (journey, figure) in broken.journeys.first_items(most_journeys_listed) {
+    names = "{stops[journey.from].name} to {stops[journey.to].name}"
+    _ = put_figure(edit frame, verdict_width + 2, summary_rows + 1 + rank, figure, names)
+  }
+}
+
+// Writes a figure and the words that follow it, and returns the column where more can start.
+fn put_figure(edit frame: Frame, start: Int, y: Int, figure: Figure, words: Str) -> Int {
+  end = start + figure.text().size
+  put_right(edit frame, end, y, figure.text(), figure_style(figure))
+  put_left(edit frame, end + 1, y, words, plain)
+  end + tui.display_width(words) + 2
+}

@@ -114,3 +114,9 @@ test "a comparison can't be saved without a mark, or while the counts conflict" 
   expect desk.press("{down}ms").contains("Saved the comparison")
   expect desk.press("11\rs").contains("Reconcile the counts before")
 }
+
+test "at 50 columns, the example's split keeps its figures whole" {
+  var desk = open(Route.new(), (50, 24))
+  screen = desk.press("e\t\t{down.repeat(6)}m")
+  expect screen.contains("[24] surveyed and ~333 estimated") and screen.contains("Split at AIIMS")
+}

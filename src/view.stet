@@ -4,9 +4,13 @@ import extra/term_ui as ui
 import extra/tui { Style }
 import ./app { App, Question, Screen }
 import ./counts_screen
-import ./drawing { bad, crossing, figure_style, good, muted, selected_if, strong, warning }
+import ./drawing {
+  bad, crossing, figure_style, good, muted, paragraph, selected_if, shorten, strong, warning,
+  widest,
+}
 import ./help
 import ./journeys_screen
+import ./route { max_count }
 import ./split
 import ./split_screen
 import ./study { Study }
@@ -21,7 +25,7 @@ pub fn show(edit state: App, save_report: fn(Str) -> Text fails io.Error) {
   })
 
   if state.prompt is none { handle_keys(edit state, save_report) }
-  ui.column(padding: (1, 0), () => {
+  ui.column(padding: (1, 0), () => ui.with_size((columns, _) => {
     title_line(state)
     ui.separator()
     match state.screen {
@@ -31,13 +35,13 @@ pub fn show(edit state: App, save_report: fn(Str) -> Text fails io.Error) {
     }
 
     ui.separator()
-    split_line(state.study)
-    status_line(state.study)
-    if state.saving is :failed(reason) { ui.text("Not saved: {reason}", style: bad) }
-    notice_line(state)
-    prompt_line(edit state)
+    split_line(state.study, columns)
+    status_line(state.study, columns)
+    if state.saving is :failed(reason) { paragraph("Not saved: {reason}", columns, bad) }
+    notice_line(state, columns)
+    prompt_line(edit state, columns)
     ui.key_help()
-  })
+  }))
 
   if state.is_showing_help { help.dialog(edit state.is_showing_help) }
 }
@@ -82,48 +86,53 @@ fn title_line(state: App) {
   })
 }
 
-fn split_line(current: Study) {
+fn split_line(current: Study, columns: Size) {
   :estimated(found) = current.outcome else return
   comparison = split.compare(found.accepted, current.route.split else return)
   place = current.route.label(comparison.at)
-  ui.text(
+  paragraph(
     "Split at {place}: {comparison.changing} of {comparison.riders} riders would change buses.",
-    style: crossing,
+    columns,
+    crossing,
   )
 }
 
-fn status_line(current: Study) {
+fn status_line(current: Study, columns: Size) {
   if current.route.stops.is_empty() { return }
   match current.outcome {
     :unreconciled(reason) =>
-      ui.text("Can't be reconciled. {reason.explain(current.route)}", style: bad)
+      paragraph("Can't be reconciled. {reason.explain(current.route)}", columns, bad)
     :estimated(found) => {
       rounds = found.rounds.with_noun("round", "rounds")
       if found.has_settled {
-        ui.text("The table matches every count, after {rounds} of scaling.", style: muted)
+        paragraph("The table matches every count, after {rounds} of scaling.", columns, muted)
       } else {
-        ui.text(
+        paragraph(
           "The table matches every count, but its estimates are rough: scaling hadn't settled after {rounds}.",
-          style: warning,
+          columns,
+          warning,
         )
       }
     }
   }
 }
 
-fn notice_line(state: App) {
+fn notice_line(state: App, columns: Size) {
   match state.notice {
-    some(:done(text)) => ui.text(text, style: good)
-    some(:refused(text)) => ui.text(text, style: bad)
+    some(:done(text)) => paragraph(text, columns, good)
+    some(:refused(text)) => paragraph(text, columns, bad)
     none => {}
   }
 }
 
-fn prompt_line(edit state: App) {
+fn prompt_line(edit state: App, columns: Size) {
   label = question_text(state, state.prompt?.question else return)
   var is_submitted = false
+
+  // The question makes way for a gap, the cursor and as much of the answer as a count can take.
+  answer_width = min(state.prompt?.answer.size else 0, widest([max_count])) + 2
   ui.row(gap: 1, () => {
-    ui.label(label, style: strong)
+    ui.label(shorten(label, columns - answer_width), style: strong)
     if edit state.prompt is some(prompt) {
       is_submitted = ui.text_input("answer", edit prompt.answer)
     }

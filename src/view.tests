@@ -1,7 +1,7 @@
 // What has to hold on every screen, whatever is typed.
 import ./fixtures { invented_route, route_of }
 import ./keyboard { down, end, escape, left, open, right, up }
-import ./route { Route }
+import ./route { Count, Route }
 
 // Each of these leaves no prompt open, so that a test knows what the next key means.
 table Action  | keys: Str {
@@ -69,6 +69,66 @@ test "every screen can be drawn at any size" (
   var desk = open(invented_route(1, size % 30, 900, 10), (Int(columns), Int(rows)))
   for action in actions.first_items(10) { _ = desk.press(action.keys) }
   for _ in Screen.all { expect desk.press("{escape}\t") succeeds }
+}
+
+// Returns each number, with the sign or the mark that's before it.
+fn numbers_in(screen: Str) -> List<Text> {
+  var numbers = List<Text>(), number = ""
+  for char in "{screen} ".chars {
+    if not char.is_digit() {
+      if number.bytes.any(byte => byte.is_digit()) { numbers.push(number) }
+      number = ""
+    }
+
+    if char is '0'..='9' | '~' | '[' | '-' { number.push_char(char) }
+  }
+
+  numbers
+}
+
+test "at no size does any screen show part of a number" {
+  // The stops that have riders are numbers 21 to 25, and one has a number in its name.
+  var observed = route_of(
+    List.filled(20, (Count(0), Count(0))) + [
+      (987654321, 0),
+      (876543219, 765432198),
+      (654321987, 543219876),
+      (0, 709867453),
+      (0, 500000000),
+    ],
+    [(20, 23, 98765)],
+  )
+  observed.replace_stop(22, route.Stop { ..observed.stops[22], name: "Sector 4567" })
+  var desk = open(observed, (200, 60))
+
+  // These show each screen with a split, then a conflict with negative loads, a notice and a
+  // prompt.
+  keys = each(
+    "m",
+    "m\t{down.repeat(20)}",
+    "m\t\t",
+    "77\r",
+    "77\r\t{down.repeat(21)}",
+    "\t{down.repeat(20)}{right}{right}d",
+    "\t{end}7",
+  )
+  whole = Set.of(numbers_in(desk.press(down.repeat(21) + keys)))
+  for rows in [3, 5, 7, 9, 11, 14, 24] {
+    for columns in 1..=80 {
+      desk.session.resize((columns, rows))
+      screen = desk.frame().text()
+      expect numbers_in(screen).filter(number => not whole.has(number)) == []
+
+      // Half of a stop's number is another stop's, so the line above would miss it.
+      expect screen.count("stop 2")
+        == [21, 22, 23, 24, 25].sum(number => screen.count("stop {number}"))
+    }
+  }
+}
+
+test "a count that's being typed is shown in full on a narrow screen" {
+  var desk = open(route_of([(7, 0), (0, 7)]), (each(16..60), 24))
+  expect desk.press("\t987654321").contains(" 987654321")
 }
 
 test "the help takes every key until it's closed" {
