@@ -1,4 +1,5 @@
 // From a route's counts and locks to an accepted table.
+import ./evidence { is_true }
 import ./journeys { JourneyTable }
 import ./reconcile
 import ./rounding
@@ -12,6 +13,7 @@ pub data Estimate { accepted: JourneyTable, rounds: Size, has_settled: Bool }
 pub fn estimate(observed: Route) -> Estimate {
   // The table is for this route, so it fits these counts and these locks.
   claim if succeeds { identical(result.accepted.route, observed) }
+  claim if fails report { is_true(report, observed) }
 
   remainder = reconcile.reconcile(observed)
   scaled = scaling.scale(remainder)

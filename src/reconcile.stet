@@ -3,6 +3,7 @@
 import graph { Flow, Graph, Network }
 import ./conflict { Conflict, Stranded }
 import ./counting { counts_agree }
+import ./evidence { describes, is_true, locked, locked_from, locked_to, other_off, other_on }
 import ./route { Count, Journey, Route }
 
 // What the surveys leave to be estimated: the other riders who got on and off at each stop, and the
@@ -12,11 +13,23 @@ pub data Remainder { on: List<Count>, off: List<Count>, journeys: List<Journey> 
 // Fails with the first Conflict that it finds. Otherwise, each journey in the result has riders in
 // some table that fits. Scaling needs that, since it would only creep toward a cell that must be 0.
 pub fn reconcile(observed: Route) -> Remainder {
+  // **What's reported is true,** so no table fits.
+  claim if fails report { is_true(report, observed) }
+
   if count_conflict(observed) is some(found) { fail found }
 
   var remainder = subtract_surveys(observed)
   flow = place_riders(remainder)
-  if flow.total < remainder.on.sum() { fail Conflict.stranded(find_stranded(remainder, flow)) }
+  if flow.total < remainder.on.sum() {
+    // The stops on the source's side of the minimum cut have more boardings than exits. The flow
+    // isn't proved, so that's checked.
+    stranded = strand(observed, remainder, flow.is_source_side)
+    if stranded.riders <= stranded.room {
+      panic("a minimum cut's origins had room for their riders")
+    }
+
+    fail Conflict.stranded(stranded)
+  }
 
   remainder.journeys = usable_journeys(remainder, flow)
   remainder
@@ -25,6 +38,7 @@ pub fn reconcile(observed: Route) -> Remainder {
 // Looks for what's wrong with the counts themselves, whatever the surveys say.
 fn count_conflict(observed: Route) -> Conflict? {
   claim (result is none) == counts_agree(observed.stops)
+  claim if result is some(report) { is_true(report, observed) }
 
   stops = observed.stops
   var on = 0, off = 0
@@ -44,20 +58,49 @@ fn count_conflict(observed: Route) -> Conflict? {
   none
 }
 
-fn subtract_surveys(observed: Route) -> Remainder {
-  n = observed.stops.size
-  var surveyed_on = List.filled(n, 0), surveyed_off = List.filled(n, 0)
-  for journey, riders in observed.surveys {
-    surveyed_on[journey.from] += riders
-    surveyed_off[journey.to] += riders
+spec fn leaves_out_surveys(remainder: Remainder, observed: Route, end: Int) -> Bool {
+  remainder.on.size == end and remainder.off.size == end and every at in 0..end {
+    remainder.on[at] == other_on(observed, at) and remainder.off[at] == other_off(observed, at)
+  }
+}
+
+// Returns the surveyed riders who got on at a stop, and those who got off there.
+fn surveyed_at(observed: Route, at: Size) -> (Int, Int) {
+  require at < observed.stops.size
+
+  claim result.0 == locked_from(observed, at), result.1 == locked_to(observed, at)
+
+  var on = 0, off = 0
+  for other in 0..observed.stops.size {
+    invariant on == range_list(0, other).sum(to => locked(observed, at, to))
+    invariant off == range_list(0, other).sum(from => locked(observed, from, at))
+
+    if other > at {
+      on += observed.surveys.get(Journey { from: at, to: other }) else 0
+    }
+
+    if other < at {
+      off += observed.surveys.get(Journey { from: other, to: at }) else 0
+    }
   }
 
+  (on, off)
+}
+
+fn subtract_surveys(observed: Route) -> Remainder {
+  claim if fails report { is_true(report, observed) }
+  claim if succeeds { leaves_out_surveys(result, observed, observed.stops.size) }
+
+  n = observed.stops.size
   var remainder = Remainder { on: [], off: [], journeys: [] }
   for at, stop in observed.stops {
-    if surveyed_on[at] > stop.on { fail Conflict.surveys_exceed_on(at, surveyed_on[at]) }
-    if surveyed_off[at] > stop.off { fail Conflict.surveys_exceed_off(at, surveyed_off[at]) }
-    remainder.on.push(stop.on - surveyed_on[at])
-    remainder.off.push(stop.off - surveyed_off[at])
+    invariant leaves_out_surveys(remainder, observed, at)
+
+    (surveyed_on, surveyed_off) = surveyed_at(observed, at)
+    if surveyed_on > stop.on { fail Conflict.surveys_exceed_on(at, surveyed_on) }
+    if surveyed_off > stop.off { fail Conflict.surveys_exceed_off(at, surveyed_off) }
+    remainder.on.push(stop.on - surveyed_on)
+    remainder.off.push(stop.off - surveyed_off)
     for to in at + 1..n {
       journey = Journey { from: at, to }
       if not observed.surveys.has(journey) { remainder.journeys.push(journey) }
@@ -83,23 +126,25 @@ fn place_riders(remainder: Remainder) -> Flow {
   network.max_flow(source, sink, capacities)
 }
 
-// The stops on the source's side of the minimum cut have more boardings than exits.
-fn find_stranded(remainder: Remainder, flow: Flow) -> Stranded {
-  n = remainder.on.size
-  var stranded = Stranded { origins: [], riders: 0, exits: [], room: 0 }
-  for at in 0..n {
-    if flow.is_source_side[at] {
-      stranded.origins.push(at)
-      stranded.riders += remainder.on[at]
-    }
+// Counts the riders at the chosen origins, and the room at every exit that they can reach.
+fn strand(observed: Route, remainder: Remainder, is_origin: [Bool]) -> Stranded {
+  proved require leaves_out_surveys(remainder, observed, observed.stops.size)
 
-    if flow.is_source_side[n + at] and remainder.off[at] > 0 {
-      stranded.exits.push(at)
-      stranded.room += remainder.off[at]
-    }
+  claim describes(result, observed)
+
+  positions = List.filled_by(observed.stops.size, at => Size(at))
+  origins = positions.filter(at => is_origin[at])
+  exits = positions.filter(to => {
+    remainder.off[to] > 0
+      and origins.any(from => from < to and not observed.surveys.has(Journey { from, to }))
+  })
+
+  Stranded {
+    riders: origins.sum(at => remainder.on[at]),
+    room: exits.sum(at => remainder.off[at]),
+    origins,
+    exits,
   }
-
-  stranded
 }
 
 // A journey can take a rider if the others can be moved around to make up for it. That's a cycle

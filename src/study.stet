@@ -1,6 +1,7 @@
 // A route together with what follows from it, so that the two can't get out of step.
 import ./conflict { Conflict }
 import ./estimate { Estimate }
+import ./evidence { is_true }
 import ./journeys { Figure }
 import ./route { Journey, Route }
 
@@ -9,6 +10,8 @@ pub type Outcome = estimated(Estimate) | unreconciled(Conflict)
 pub type Study { pub readonly route: Route, pub readonly outcome: Outcome }
   // **The table is never stale.** It's for the counts and the locks as they are now.
   claim if @outcome is :estimated(found) { identical(found.accepted.route, @route) }
+  // **There's only no table when a true report says why.**
+  claim if @outcome is :unreconciled(report) { is_true(report, @route) }
 
 pub fn Study.new(take route: Route) -> Study {
   claim identical(result.route, route)
