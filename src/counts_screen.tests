@@ -1,3 +1,4 @@
+import ./drawing { bad }
 import ./fixtures { invented_route, route_of }
 import ./keyboard { backspace, down, end, escape, open, right }
 import ./route { Route }
@@ -67,6 +68,22 @@ test "a conflict is reported as soon as it's typed, and goes when it's mended" {
   expect desk.press("").contains("The table matches every count")
   expect desk.press("8\r").contains("Can't be reconciled. In all, 8 got on but 7 got off.")
   expect desk.press("{down}8\r").contains("The table matches every count")
+}
+
+fn counts_in_red(
+  counts: [(route.Count, route.Count)],
+  surveys: [(Size, Size, route.Count)] = [],
+) -> Text {
+  var desk = open(route_of(counts, surveys))
+  runs = desk.frame().runs().flat_map(row => row).filter(run => run.style.color == bad.color)
+  runs.filter_map(run => run.text.trim().to_int()).map(count => "{count}").join(" ")
+}
+
+test "the counts that disagree stand out" {
+  expect counts_in_red([(5, 0), (4, 6), (0, 3)]) == "6" and counts_in_red([(5, 0), (2, 5)]) == "2"
+  counts: List<(route.Count, route.Count)> = [(5, 0), (4, 3), (0, 6)]
+  expect counts_in_red(counts) == "" and counts_in_red(counts, [(0, 1, 3), (0, 2, 3)]) == "5"
+  expect counts_in_red(counts, [(0, 1, 4)]) == "3" and counts_in_red(counts, [(0, 2, 1)]) == "5 3"
 }
 
 test "estimates that didn't settle are called rough" {
