@@ -21,6 +21,8 @@ pub fn reserve(folder: Path) -> io.Lock {
 // A file that can't be read is a failure and not an empty route, since the next edit would erase
 // it.
 pub fn load_route(folder: Path) -> Route {
+  claim never uses files except [io.read]
+
   bytes = io.read("{folder}/route.json") catch e {
     if e.reason is :missing { return Route.new() }
     fail CantOpen { reason: "{e}" }

@@ -19,6 +19,16 @@ data Options {
 
 Options is cli.Cli { folder as "FOLDER" }
 
+// **A route that couldn't be read, or that another copy has open, is never written over.**
+claim before folder.save_route(_, _) { folder.reserve returned _ and folder.load_route returned _ }
+
+claim never uses files except [
+  folder.reserve,
+  folder.load_route,
+  folder.save_route,
+  folder.save_comparison,
+]
+
 // How long the program has to finish after a signal such as SIGTERM.
 const time_to_stop = 5s
 const retry_interval = 2s

@@ -3,7 +3,9 @@ import extra/tui
 import server/scenarios {
   HostProcess, becomes_true, main_host, read_file, run_command, start_command, write_file,
 }
+import ./estimate
 import ./fixtures { route_of }
+import ./report
 import ./route { Route }
 
 const route_path = "534/route.json"
@@ -92,6 +94,42 @@ test "a route that can't be saved is printed at the end" with scenarios {
   })
 }
 
+type Departure = quit | ctrl_c | terminated | hung_up | input_closed
+
+fn leave(program: HostProcess, how: Departure) {
+  match how {
+    :quit => program.type_text("q")
+    :ctrl_c => program.type_text("\x03")
+    :terminated => program.signal(:term)
+    :hung_up => program.signal(:hup)
+    :input_closed => program.close_input()
+  }
+}
+
+test "however it ends, a save that had failed is tried once more" with scenarios {
+  how = each(Departure.all)
+  with_route(route_of([(5, 0), (0, 5)]), () => {
+    program = start()
+    fill_disk()
+    press(program, "6\r", "Not saved")
+    main_host().edit_disk(disk => disk.free_bytes = 1 << 30)
+    leave(program, how)
+    expect program.wait_for_exit(1s) is not none and saved_route() == route_of([(6, 0), (0, 5)])
+  })
+}
+
+test "however it ends, a route that still can't be saved is printed" with scenarios {
+  how = each(Departure.all)
+  with_route(route_of([(5, 0), (0, 5)]), () => {
+    program = start()
+    fill_disk()
+    press(program, "6\r", "Not saved")
+    leave(program, how)
+    expect program.wait_for_exit(1s) is some(code) and code != 0
+    expect program.terminal_output().contains(`"on": 6`)
+  })
+}
+
 test "whatever fails, the file has the old route or the new one, and the new one after a clean exit"
     with scenarios {
   (before, after) = (route_of([(5, 0), (0, 5)]), route_of([(6, 0), (0, 5)]))
@@ -136,6 +174,32 @@ test "each comparison gets a file of its own" with scenarios {
     expect read_file("534/comparison-2.csv") is some(csv) and csv.contains("Must change buses,7")
     expect read_file("534/comparison-3.csv") is some(csv) and csv.contains("Must change buses,4")
     expect saved_route().split == 2
+  })
+}
+
+test "whatever fails, a comparison is whole or missing, and is there if the screen said so"
+    with scenarios {
+  var observed = route_of([(9, 0), (0, 2), (0, 7)])
+  observed.mark_split(1)
+  whole = report.comparison_csv(estimate.estimate(observed), 1)
+  with_route(observed, () => {
+    write_file("534/comparison-1.csv", "last week's")
+    was_told = simulate(() => {
+      program = start_command("534", has_terminal: true)
+      _ = becomes_true(
+        1m,
+        () => program.exit_code() is not none or screen(program).contains("Riders"),
+      )
+      program.type_text("s")
+      is_saved = becomes_true(1m, () => screen(program).contains("Saved the comparison"))
+      program.type_text("q")
+      _ = program.wait_for_exit(5m)
+      is_saved
+    })
+
+    saved = read_file("534/comparison-2.csv")
+    expect saved == whole or (saved is none and not was_told)
+    expect read_file("534/comparison-1.csv") == "last week's" and saved_route() == observed
   })
 }
 
