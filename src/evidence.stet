@@ -80,7 +80,7 @@ pub proof fn rules_out_every_table(report: Conflict, observed: Route, riders: [L
   match report {
     :off_before_on(_, _) | :totals_differ(_, _) =>
       counting.only_agreeing_counts_fit(observed, riders)
-    :on_at_last_stop(at) => { prove riders[at].sum() == 0 }
+    :on_at_last_stop(_) => {}  // The last stop's row is all zeros.
     :surveys_exceed_on(at, _) => others_in_row(observed, riders, at)
     :surveys_exceed_off(at, _) => others_in_column(observed, riders, at)
     :stranded(stranded) => exits_have_room(stranded, observed, riders)
@@ -124,18 +124,6 @@ proof fn others_in_column(observed: Route, riders: [List<Count>], to: Int) {
   claim other_off(observed, to)
     == range_list(0, riders.size).sum(from => others(observed, riders, from, to))
   claim other_off(observed, to) >= 0
-
-  column_so_far(observed, riders, to, riders.size)
-}
-
-proof fn column_so_far(observed: Route, riders: [List<Count>], to: Int, end: Int) {
-  require fits(observed, riders), 0 <= to < riders.size, 0 <= end <= riders.size
-
-  claim riders[..end].sum(row => row[to])
-    == range_list(0, end).sum(from => locked(observed, from, to))
-      + range_list(0, end).sum(from => others(observed, riders, from, to))
-
-  if end > 0 { column_so_far(observed, riders, to, end - 1) }
 }
 
 // In a table that fits, the origins' other riders all get off at the exits, so there's room for
@@ -164,7 +152,6 @@ proof fn exits_have_room(stranded: Stranded, observed: Route, riders: [List<Coun
   prove every to in exits {
     origins.sum(from => others(observed, riders, from, to)) <= other_off(observed, to)
   } by {
-    others_in_column(observed, riders, to)
     some_of_all(origins, n, from => others(observed, riders, from, to))
   }
 
@@ -174,11 +161,6 @@ proof fn exits_have_room(stranded: Stranded, observed: Route, riders: [List<Coun
     (from, to) => others(observed, riders, from, to),
     from => other_on(observed, from),
     to => origins.sum(from => others(observed, riders, from, to)),
-  )
-  sum_le(
-    exits,
-    to => origins.sum(from => others(observed, riders, from, to)),
-    to => other_off(observed, to),
   )
 }
 

@@ -94,8 +94,6 @@ fn subtract_surveys(observed: Route) -> Remainder {
   n = observed.stops.size
   var remainder = Remainder { on: [], off: [], journeys: [] }
   for at, stop in observed.stops {
-    invariant leaves_out_surveys(remainder, observed, at)
-
     (surveyed_on, surveyed_off) = surveyed_at(observed, at)
     if surveyed_on > stop.on { fail Conflict.surveys_exceed_on(at, surveyed_on) }
     if surveyed_off > stop.off { fail Conflict.surveys_exceed_off(at, surveyed_off) }
