@@ -32,18 +32,26 @@ For a tour, press `e` to load an example, and Tab to see its journeys. Press Tab
 The observations are in src/route.stet, the interface's state in src/app.stet, its screens in src/view.stet and src/*_screen.stet, and the files in src/folder.stet. A table for 200 stops takes about 0.05 s, and one for 1,000 about 4 s.
 
 ## What's proved, and what isn't
-**Checked on every table, by a check that's proved right:** nobody gets off before boarding or where they boarded, every stop's counts are matched in whole passengers, and every locked cell has its surveyed figure.
+The proofs are about calls that return. None says that the program can't panic.
 
-**Proved:**
-- The table that the screens are given is for the counts and locks as they are now.
-- A lock can't be overwritten. Inserting, changing or deleting a stop keeps every lock, between the same two stops.
-- A journey's figure is marked as surveyed just when it's locked, and its text begins with `~` just when it's an estimate.
-- The test of the counts against each other, before surveys are considered, never rejects counts that some table fits.
-- The load between two stops equals the table's riders on that link.
-- A split's totals equal the table's riders who stay before the stop, ride through it and stay after it, and they count every rider once. One half gains just when the other loses.
+**Checked each time, by a check that's proved right.** If either failed the program would panic, and not show a wrong answer.
+- In every table, nobody gets off before boarding or where they boarded, every stop's counts are matched in whole passengers, and every locked cell has its surveyed figure.
+- When riders are reported to have too few exits within reach, they do outnumber those exits' room.
 
-**Only tested:**
-- That a table is found whenever one exists, that conflicts with surveys are real, and what each report says. Routes of four stops and a few riders are compared with a full search.
-- That the estimates are within a rider of what scaling gives. They're compared with a formula, and with a plain scaling of 200 stops.
-- Which half gains, and by how much.
-- The screens, the keys, undo, the CSV file, and saving and loading, including a full disk and simulated faults.
+**Proved, and where each proof stops:**
+
+| Proved | Only tested |
+|-|-|
+| The screens are given either a table for the counts and locks as they are now, or a conflict whose numbers are true and which no table could fit (src/evidence.stet) | That working this out never panics, so that a table is found whenever one exists. Small routes are compared with a full search. Also the words of each report, and which counts it turns red |
+| A lock can't be overwritten, and only unlocking or undoing takes one away. Inserting or deleting a stop keeps every lock between the same two stops, adds none, and leaves the other stops alone | That the stop which is inserted or deleted is the one that's selected |
+| Renaming a stop or typing a count changes just that name or count. Locking and unlocking change just the selected journey's lock. Those two and marking a split leave the counts alone | Which key does what, reading a typed number, and moving the selection. The route is compared with a plain model after every key |
+| Every edit is noted as due to be saved, and can be undone. Undo takes back just the last one | That the file is then written and reads back the same, or the planner is told. That's tried with a full disk, signals and simulated faults |
+| route.json is only written after the folder has been locked and the route loaded. A comparison is only ever written as a new file | That a file which isn't valid fails to load, and that the lock keeps a second copy out |
+| A journey's figure is marked as surveyed just when it's locked, and is otherwise the table's. Its text is its own number, in brackets if it was surveyed and after `~` if it's an estimate | That each screen draws a figure, count or load under the right stops wherever it has scrolled to, and never shows part of a number when it's small. The list of keys can cover part of one |
+| A journey's row of the saved comparison has its locked figure under Surveyed or the table's under Estimated, and leaves the other blank | The headings, the other columns and rows, that every journey has a row, and writing them as CSV. Whole sheets are read back |
+| The load between two stops equals the table's riders on that link | |
+| A split's totals equal the table's riders who stay before the stop, ride through it and stay after it, and they count every rider once | The totals who'd wait less or longer in the list of stops, and dividing those who change into surveyed and estimated |
+| A half's peak is the table's highest load within it. It gains just when sharing buses by those peaks gives it more, by the percentage that's given, to the nearest whole number. The most crowded link never loses buses | The words for each outcome. That buses would be shared this way is an assumption (NOTES.md) |
+| A journey changes buses just when it rides through the stop, and otherwise fares as its half does. Each that's listed as changing does so, and has its own figure | That the list is complete, and busiest first |
+
+That the estimates are within a rider of what scaling gives is only tested. They're compared with a formula, and with a plain scaling of 200 stops.
