@@ -94,6 +94,19 @@ test "a route that can't be saved is printed at the end" with scenarios {
   })
 }
 
+test "a route that's put in the folder while it's open isn't written over" with scenarios {
+  with_route(route_of([(5, 0), (0, 5)]), () => {
+    program = start()
+    other = route_of([(9, 0), (0, 2), (0, 7)])
+    write_file(route_path, route_file.encode(other))
+    press(program, "6\r", "6 got on")
+    expect saved_route() == other and screen(program).contains("Not saved")
+    program.type_text("q")
+    expect program.wait_for_exit(1s) == 1 and program.terminal_output().contains(`"on": 6`)
+    expect saved_route() == other
+  })
+}
+
 type Departure = quit | ctrl_c | terminated | hung_up | input_closed
 
 fn leave(program: HostProcess, how: Departure) {
