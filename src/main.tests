@@ -1,10 +1,12 @@
 // These tests run the real main on a simulated machine, and type at its terminal.
 import extra/tui
 import server/scenarios {
-  HostProcess, becomes_true, main_host, read_file, run_command, start_command, write_file,
+  HostProcess, becomes_true, main_host, read_file, remove_file, run_command, start_command, wait,
+  write_file,
 }
 import ./estimate
 import ./fixtures { route_of }
+import ./keyboard { left }
 import ./report
 import ./route { Route }
 
@@ -84,6 +86,21 @@ test "a failed save is shown, and tried again" with scenarios {
   })
 }
 
+test "a save that reached the file, but was reported as failed, doesn't stop later ones"
+    with scenarios {
+  good_syncs = each(0, 1)
+  with_route(route_of([(5, 0), (0, 5)]), () => {
+    program = start()
+    main_host().edit_disk(disk => disk.syncs_before_failure = good_syncs)
+    press(program, "6\r", "Not saved")
+    expect saved_route() == route_of([(5 + good_syncs, 0), (0, 5)])
+    press(program, "{left}7\r", "7 got on")
+    main_host().edit_disk(disk => disk.syncs_before_failure = none)
+    expect becomes_true(5s, () => not screen(program).contains("Not saved"))
+    expect saved_route() == route_of([(7, 0), (0, 5)])
+  })
+}
+
 test "a route that can't be saved is printed at the end" with scenarios {
   with_route(route_of([(5, 0), (0, 5)]), () => {
     program = start()
@@ -104,6 +121,47 @@ test "a route that's put in the folder while it's open isn't written over" with 
     program.type_text("q")
     expect program.wait_for_exit(1s) == 1 and program.terminal_output().contains(`"on": 6`)
     expect saved_route() == other
+  })
+}
+
+// The planner types a count. The rest are done to the file by something else.
+type Event = typed | replaced | damaged | put_back | removed
+
+test "an edit is saved just when that destroys nothing, and the screen says if it isn't"
+    with scenarios {
+  events = [each(Event.all), each(Event.all), each(Event.all)]
+  with_route(route_of([(5, 0), (0, 5)]), () => {
+    program = start()
+    var own = saved_route(), unsaved: Route? = none, foreign: Text? = none
+    for at, event in events {
+      match event {
+        :typed => {
+          program.type_text("{10 + at}\r{left}")
+          unsaved = route_of([(10 + at, 0), (0, 5)])
+        }
+        :replaced => foreign = route_file.encode(route_of([(20 + at, 0), (0, 5)]))
+        :damaged => foreign = `{"stops": [`
+        :put_back => {
+          write_file(route_path, route_file.encode(own))
+          foreign = none
+        }
+        :removed => {
+          remove_file(route_path)
+          foreign = none
+        }
+      }
+
+      if event is :replaced | :damaged and foreign is some(text) { write_file(route_path, text) }
+      wait(2 * retry_interval)
+      if foreign is not none {
+        expect read_file(route_path) == foreign
+      } else if unsaved.take() is some(edited) {
+        expect saved_route() == edited
+        own = edited
+      }
+
+      expect screen(program).contains("Not saved") == (unsaved is not none)
+    }
   })
 }
 
