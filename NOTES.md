@@ -24,5 +24,6 @@
 - On a small screen, a number that doesn't fit is left out, and never cut short. That includes one in a stop's name.
 - Undo goes back as far as the start of this run.
 - A saved comparison is never overwritten. In it, surveyed and estimated riders have separate columns.
-- Only one copy of the program can have a folder open. Edit route.json by hand only while none does. If that file isn't valid, the program says why, leaves it alone and exits with 1.
+- Only one copy of the program can have a folder open. If route.json isn't valid when it's opened, the program says why, leaves it alone and exits with 1.
+- If something else changes the route in route.json while it's open, saves fail until that file is put back or moved away. A change in the very instant of a save can still be lost.
 - If a save fails, the screen says so, and it's tried again every 2 seconds. If it still fails at the end, the route is printed, and the program exits with 1.

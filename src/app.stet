@@ -1,6 +1,7 @@
 // The state of the interface, and what the planner can do to it. It knows nothing about keys.
 import io
 import unicode
+import ./folder { CantSave }
 import ./report
 import ./route { Count, Journey, Name, Refusal, Route, Stop, max_count }
 import ./route_file
@@ -21,7 +22,7 @@ pub data Prompt { question: Question, answer: Text = "" }
 pub type Notice = done(Text) | refused(Text)
 
 // Whether the file has the route as it is now.
-pub type Saving = saved | due | failed(reason: Text)
+pub type Saving = saved | due | failed(reason: LogLine)
 
 pub type App {
   // This is shared, since the whole App is copied for each key.
@@ -29,6 +30,9 @@ pub type App {
   // The route as it was before each edit, oldest first.
   history: List<Frozen<Route>> = [],
   pub readonly saving: Saving = :saved,
+  // The route that was last loaded or saved, and each that has failed to save since. Such a save
+  // may still have reached the file.
+  maybe_on_file: List<Frozen<Route>>,
   pub readonly screen: Screen = :counts,
   // The selected stop, which is 0 while there are none.
   pub readonly row: Size = 0,
@@ -75,7 +79,9 @@ spec fn keeps_locks(before: Route, after: Route) -> Bool {
   }
 }
 
-pub fn App.new(take route: Route) -> App { App { study: Frozen.of(Study.new(route)) } }
+pub fn App.new(take route: Route) -> App {
+  App { maybe_on_file: [Frozen.of(route)], study: Frozen.of(Study.new(route)) }
+}
 
 // Goes to the next screen, or with -1 to the one before.
 pub fn App.switch_screen(edit self, step: Int) {
@@ -269,13 +275,16 @@ pub fn App.toggle_split(edit self) {
   }
 }
 
-// `save` writes the route to its file.
-pub fn App.save_route(edit self, save: fn(Route) fails io.Error) {
-  save(@study.route) catch e {
-    @saving = :failed("{e}")
+// `save` writes the route to its file, and is given the routes that it may write over.
+pub fn App.save_route(edit self, save: fn(Route, [Frozen<Route>]) fails CantSave) {
+  current = Frozen.of(@study.route)
+  @maybe_on_file.push_unique(current)
+  save(@study.route, @maybe_on_file) catch e {
+    @saving = :failed(e.reason)
     return
   }
 
+  @maybe_on_file = [current]
   @saving = :saved
 }
 

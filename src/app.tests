@@ -145,7 +145,7 @@ test "each key changes just what it should" (seed: u64, size: u8, steps: List<St
     model.perform(step)
 
     // This saves only when it's due, as main does.
-    if desk.state.saving is :due { desk.state.save_route(observed => file = observed) }
+    if desk.state.saving is :due { desk.state.save_route((observed, _) => file = observed) }
     expect file == desk.state.study.route and file.stops.size == model.sheet.entries.size
     expect sheet_of(file, model.sheet.ids()) == model.sheet
     expect desk.state.row == model.row

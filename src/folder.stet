@@ -4,6 +4,7 @@ import ./route { Route }
 import ./route_file
 
 pub data CantOpen { reason: LogLine }
+pub data CantSave { reason: LogLine }
 
 // Creates the folder if it's new, and keeps other copies of the program out until the lock is
 // dropped. They would overwrite each other's edits.
@@ -33,8 +34,25 @@ pub fn load_route(folder: Path) -> Route {
   }
 }
 
-pub fn save_route(folder: Path, observed: Route) {
-  io.save("{folder}/route.json", route_file.encode(observed))
+// Only replaces a file that has one of the `expected` routes. The lock doesn't stop the planner
+// from editing the file, or from renaming the folder and giving its name to another.
+pub fn save_route(folder: Path, observed: Route, expected: [Frozen<Route>]) {
+  claim never uses files except [io.update]
+
+  io.update("{folder}/route.json", wait: 0s, f: had => {
+    if had is some(bytes) and not is_one_of(bytes, expected) {
+      fail CantSave { reason: "route.json was changed outside this window" }
+    }
+
+    route_file.encode(observed).into_bytes()
+  }) catch io.Error(e) {
+    fail CantSave { reason: "{e}" }
+  }
+}
+
+fn is_one_of(bytes: [u8], routes: [Frozen<Route>]) -> Bool {
+  found = route_file.decode(bytes) catch _ { return false }
+  routes.has(Frozen.of(found))
 }
 
 // Saves under the first free number, so no comparison is ever overwritten, and returns the file's

@@ -20,7 +20,9 @@ data Options {
 Options is cli.Cli { folder as "FOLDER" }
 
 // **A route that couldn't be read, or that another copy has open, is never written over.**
-claim before folder.save_route(_, _) { folder.reserve returned _ and folder.load_route returned _ }
+claim before folder.save_route(_, _, _) {
+  folder.reserve returned _ and folder.load_route returned _
+}
 
 claim never uses files except [
   folder.reserve,
@@ -41,9 +43,11 @@ fn autosave(path: Path, edit state: App) {
     :failed(_) => ui.every("retry", retry_interval)
   }
 
-  if is_due {
-    state.save_route(observed => folder.save_route(path, observed))
-  }
+  if is_due { save(path, edit state) }
+}
+
+fn save(path: Path, edit state: App) {
+  state.save_route((observed, expected) => folder.save_route(path, observed, expected))
 }
 
 // Takes over the terminal, runs the view until it ends, and then puts the terminal back.
@@ -71,11 +75,10 @@ fn main() -> u8 {
     return io.report(1, "riders: can't use the terminal: {e}")
   }
 
-  if state.saving is not :saved {
-    folder.save_route(path, state.study.route) catch e {
-      Console.print(route_file.encode(state.study.route))
-      return io.report(1, "riders: can't save the route, so it's printed above: {e}")
-    }
+  if state.saving is not :saved { save(path, edit state) }
+  if state.saving is :failed(reason) {
+    Console.print(route_file.encode(state.study.route))
+    return io.report(1, "riders: can't save the route, so it's printed above: {reason}")
   }
 
   match ending {

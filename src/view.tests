@@ -55,7 +55,7 @@ test "undo goes back through every edit" (seed: u64, size: u8, actions: List<Act
 test "undo brings back a deleted stop and its table, which have to be saved" {
   var desk = open(route_of([(7, 0), (0, 7)]))
   _ = desk.press("d")
-  desk.state.save_route(_ => {})
+  desk.state.save_route((_, _) => {})
   expect desk.state.saving is :saved
   expect desk.press("u\t").contains("~7") and desk.state.saving is :due
 }
