@@ -1,5 +1,6 @@
 import ./estimate
 import ./fixtures { invented_route, route_of }
+import ./folder { CantSave }
 import ./keyboard { down, open, up }
 import ./route { Route }
 
@@ -119,4 +120,11 @@ test "at 50 columns, the example's split keeps its figures whole" {
   var desk = open(Route.new(), (50, 24))
   screen = desk.press("e\t\t{down.repeat(6)}m")
   expect screen.contains("[24] surveyed and ~333 estimated") and screen.contains("Split at AIIMS")
+}
+
+test "on a short screen, the comparison doesn't hide that saving failed" {
+  var desk = open(Route.new(), (80, 15))
+  _ = desk.press("e\t\t{down.repeat(6)}m")
+  desk.state.save_route((_, _) => fail CantSave { reason: "the disk is full" })
+  expect desk.press("").contains("Not saved: the disk is full")
 }
