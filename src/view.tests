@@ -1,5 +1,6 @@
 // What has to hold on every screen, whatever is typed.
 import ./fixtures { invented_route, route_of }
+import ./folder { CantSave }
 import ./keyboard { down, end, escape, left, open, right, up }
 import ./route { Count, Route }
 
@@ -122,6 +123,28 @@ test "at no size does any screen show part of a number" {
       // Half of a stop's number is another stop's, so the line above would miss it.
       expect screen.count("stop 2")
         == [21, 22, 23, 24, 25].sum(number => screen.count("stop {number}"))
+    }
+  }
+}
+
+test "a screen with room for its messages shows each of them, whatever is above them" {
+  // These counts don't settle, so there's a warning about the estimates too.
+  big = max_count
+  var observed = route_of([(big, 0), (big - 1, big - 1), (0, big)])
+  observed.mark_split(1)
+  var desk = open(observed)
+  desk.state.save_route((_, _) => fail CantSave { reason: "the disk is full" })
+  _ = desk.press("\t".repeat(each(0..3)))
+  (keys, answer) = each(("s", "Saved the comparison"), ("u", "nothing to undo"))
+  _ = desk.press(keys)
+
+  // At 60 columns, the title, two rules, the messages and the keys take 12 rows.
+  for rows in 12..=30 {
+    for columns in [60, 80, 120] {
+      desk.session.resize((columns, rows))
+      screen = desk.press("").replace("\n", " ")
+      messages = ["Split at B", "estimates are rough", "Not saved: the disk is full", answer]
+      expect messages.filter(message => not screen.contains(message)) == []
     }
   }
 }
