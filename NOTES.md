@@ -22,6 +22,7 @@
 - Stop names can repeat, but can't be blank.
 - Scaling stops within about a second if it hasn't settled, or after 200 rounds if those take longer. The table still matches every count, and the screen and the CSV file call its estimates rough.
 - On a small screen, a number that doesn't fit is left out, and never cut short. That includes one in a stop's name.
+- On a short screen, the messages get their rows first. The Split screen then keeps the selected stop in sight, and cuts its comparison short.
 - Undo goes back as far as the start of this run.
 - A saved comparison is never overwritten. In it, surveyed and estimated riders have separate columns.
 - Only one copy of the program can have a folder open. If route.json isn't valid when it's opened, the program says why, leaves it alone and exits with 1.

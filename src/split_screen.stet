@@ -17,7 +17,10 @@ const buses_width = 15
 // The comparison starts with a heading, today's route, the two halves and those who change.
 const summary_rows = 5
 
-pub fn show(state: App) {
+// The list keeps room for its headings, the selected stop and the rule below it.
+const min_list_rows = 4
+
+pub fn show(state: App, rows: Size) {
   observed = state.study.route
   if observed.stops.size < 3 {
     return explain("A route needs at least three stops to be split.")
@@ -29,7 +32,7 @@ pub fn show(state: App) {
   ui.canvas((edit frame) => draw_candidates(edit frame, found.accepted, state.row))
   ui.separator()
   at = observed.split else return ui.label("Choose a stop, and press m to mark the split there.")
-  show_comparison(found.accepted, at)
+  show_comparison(found.accepted, at, max(rows - min_list_rows, 0))
 }
 
 fn explain(text: Str) {
@@ -82,12 +85,13 @@ fn draw_candidates(edit frame: Frame, accepted: JourneyTable, selected: Size) {
 }
 
 // This is drawn by hand, since a row of labels would cut its numbers short on a narrow screen.
-fn show_comparison(accepted: JourneyTable, at: Size) {
+fn show_comparison(accepted: JourneyTable, at: Size, max_rows: Size) {
   broken = split.broken_journeys(accepted, at)
   height = summary_rows + 1 + min(broken.journeys.size, most_journeys_listed)
-  ui.canvas(height: :fixed(height), (edit frame) => {
+  ui.canvas(height: :fixed(min(height, max_rows)), (edit frame) => {
     draw_summary(edit frame, accepted, split.compare(accepted, at))
     draw_broken(edit frame, accepted, broken)
+    if frame.rows < height { frame.put(frame.columns - 1, frame.rows - 1, "…", muted) }
   })
 }
 

@@ -128,3 +128,8 @@ test "on a short screen, the comparison doesn't hide that saving failed" {
   desk.state.save_route((_, _) => fail CantSave { reason: "the disk is full" })
   expect desk.press("").contains("Not saved: the disk is full")
 }
+
+test "on a short screen, the comparison leaves the selected stop in sight" {
+  var desk = open(four_stops(), (80, each(10..=24)))
+  expect desk.press("\t\t{down}m{down}").contains("3 C 105 5 25") and desk.highlights() == ["C"]
+}

@@ -28,11 +28,13 @@ pub fn show(edit state: App, save_report: fn(Str) -> Text fails io.Error) {
   ui.column(padding: (1, 0), () => ui.with_size((columns, _) => {
     title_line(state)
     ui.separator()
-    match state.screen {
+
+    // A screen only gets the rows that the messages leave.
+    ui.with_size((_, rows) => match state.screen {
       :counts => ui.canvas((edit frame) => counts_screen.draw(edit frame, state))
       :journeys => ui.canvas((edit frame) => journeys_screen.draw(edit frame, state))
-      :split => split_screen.show(state)
-    }
+      :split => split_screen.show(state, rows)
+    })
 
     ui.separator()
     split_line(state.study, columns)
