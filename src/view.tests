@@ -160,3 +160,9 @@ test "the help takes every key until it's closed" {
   expect not desk.press(each(escape, "?", "q")).contains("Rename or delete")
   expect not desk.session.has_quit()
 }
+
+test "the help doesn't cover an estimate's mark, which would leave it looking like a count" {
+  var desk = open(Route.new(), (100, 24))
+  expect desk.press("e\t").contains("~8 ~7")
+  expect not desk.press("?").contains("│8")
+}
