@@ -102,8 +102,8 @@ test "at no size does any screen show part of a number" {
   observed.replace_stop(22, route.Stop { ..observed.stops[22], name: "Sector 4567" })
   var desk = open(observed, (200, 60))
 
-  // These show each screen with a split, then a conflict with negative loads, a notice and a
-  // prompt.
+  // These show each screen with a split, then a conflict with negative loads, a notice, a prompt,
+  // and the help on each screen.
   keys = each(
     "m",
     "m\t{down.repeat(20)}",
@@ -112,10 +112,13 @@ test "at no size does any screen show part of a number" {
     "77\r\t{down.repeat(21)}",
     "\t{down.repeat(20)}{right}{right}d",
     "\t{end}7",
+    "m?",
+    "m\t{down.repeat(20)}?",
+    "m\t\t?",
   )
   whole = Set.of(numbers_in(desk.press(down.repeat(21) + keys)))
   for rows in [3, 5, 7, 9, 11, 14, 24] {
-    for columns in 1..=80 {
+    for columns in 1..=100 {
       desk.session.resize((columns, rows))
       screen = desk.frame().text()
       expect numbers_in(screen).filter(number => not whole.has(number)) == []
