@@ -47,7 +47,7 @@ The proofs are about calls that return. None says that the program can't panic.
 | Renaming a stop or typing a count changes just that name or count. Locking and unlocking change just the selected journey's lock. Those two and marking a split leave the counts alone | Which key does what, reading a typed number, and moving the selection. The route is compared with a plain model after every key |
 | Every edit is noted as due to be saved, and can be undone. Undo takes back just the last one | That the file is then written and reads back the same, or the planner is told. That's tried with a full disk, signals and simulated faults |
 | route.json is only written after the folder has been locked and the route loaded. A comparison is only ever written as a new file | That a file which isn't valid fails to load, and that the lock keeps a second copy out |
-| A journey's figure is marked as surveyed just when it's locked, and is otherwise the table's. Its text is its own number, in brackets if it was surveyed and after `~` if it's an estimate | That each screen draws a figure, count or load under the right stops wherever it has scrolled to, and never shows part of a number when it's small. The list of keys can cover part of one |
+| A journey's figure is marked as surveyed just when it's locked, and is otherwise the table's. Its text is its own number, in brackets if it was surveyed and after `~` if it's an estimate | That each screen draws a figure, count or load under the right stops wherever it has scrolled to, and never shows part of a number when it's small. |
 | A journey's row of the saved comparison has its locked figure under Surveyed or the table's under Estimated, and leaves the other blank | The headings, the other columns and rows, that every journey has a row, and writing them as CSV. Whole sheets are read back |
 | The load between two stops equals the table's riders on that link | |
 | A split's totals equal the table's riders who stay before the stop, ride through it and stay after it, and they count every rider once | The totals who'd wait less or longer in the list of stops, and dividing those who change into surveyed and estimated |

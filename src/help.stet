@@ -29,8 +29,9 @@ pub fn dialog(edit is_open: Bool) {
     }
 
     ui.label("")
-    ui.label("[12] was surveyed, and ~12 is an estimate. A plain 12 is a count,")
+    ui.label("[n] was surveyed, and ~n is an estimate. A plain n is a count,")
     ui.label("or follows from the counts. Underlined journeys cross the split.")
+    ui.key_help()
     if ui.is_pressed(:escape, help: "close")
         or ui.is_pressed(:char('?'))
         or ui.is_pressed(:char('q')) {

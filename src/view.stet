@@ -25,6 +25,10 @@ pub fn show(edit state: App, save_report: fn(Str) -> Text fails io.Error) {
   })
 
   if state.prompt is none { handle_keys(edit state, save_report) }
+
+  // Nothing is drawn behind the help, since its edge could fall in the middle of a figure.
+  if state.is_showing_help { return help.dialog(edit state.is_showing_help) }
+
   ui.column(padding: (1, 0), () => ui.with_size((columns, _) => {
     title_line(state)
     ui.separator()
@@ -44,8 +48,6 @@ pub fn show(edit state: App, save_report: fn(Str) -> Text fails io.Error) {
     prompt_line(edit state, columns)
     ui.key_help()
   }))
-
-  if state.is_showing_help { help.dialog(edit state.is_showing_help) }
 }
 
 fn handle_keys(edit state: App, save_report: fn(Str) -> Text fails io.Error) {
