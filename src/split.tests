@@ -35,6 +35,13 @@ test "a tiny gain isn't shown as none" {
   expect found.before.service_text() == "under 1% more"
 }
 
+test "a quiet half isn't shown as losing every bus, unless nobody rides it" {
+  quiet = compare(table_of(route_of([(1000, 0), (2, 1000), (0, 2)])), 1)
+  expect quiet.after.service_text() == "over 99% fewer"
+  empty = compare(table_of(route_of([(1000, 0), (0, 1000), (0, 0)])), 1)
+  expect empty.after.service_text() == "100% fewer"
+}
+
 test "broken journeys keep surveys apart from estimates" {
   accepted = table_of(route_of([(100, 0), (30, 40), (10, 30), (0, 70)], [(1, 3, 5)]))
   broken = broken_journeys(accepted, 2)
