@@ -167,6 +167,9 @@ pub fn Comparison.riders_with(self, effect: Effect) -> Int {
 }
 
 pub fn Half.service_text(self) -> Text {
+  // **A half that anyone rides is never said to lose all its buses.**
+  claim if @peak > 0 and result.strip_suffix("% fewer")?.to_int() is some(lost) { lost < 100 }
+
   amount = if @service_change == 0 { "under 1" } else { "{@service_change.abs()}" }
   match @effect {
     :shorter_wait => "{amount}% more"
