@@ -18,7 +18,7 @@
 - A count or a survey is a whole number from 0 to 999,999,999, typed as digits only. A survey of 0 is a lock like any other.
 - Counts and locks that conflict are kept and saved. One conflict is reported at a time, and until it's mended there are no estimates and no comparison. Loads still come from the counts, and may be negative.
 - A stop with a locked journey can't be deleted. The split's mark is cleared if its stop is deleted or becomes an end.
-- A half's change in buses is rounded to a whole percent. A tiny one reads "under 1%", and a half with a tiny share of the load can read "100% fewer" though it has riders.
+- A half's change in buses is rounded to a whole percent. A tiny one reads "under 1%". Only a half that nobody rides reads "100% fewer", and one that's nearly empty reads "over 99% fewer".
 - Stop names can repeat, but can't be blank.
 - Scaling stops within about a second if it hasn't settled, or after 200 rounds if those take longer. The table still matches every count, and the screen and the CSV file call its estimates rough.
 - On a small screen, a number that doesn't fit is left out, and never cut short. That includes one in a stop's name.

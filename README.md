@@ -51,7 +51,7 @@ The proofs are about calls that return. None says that the program can't panic.
 | A journey's row of the saved comparison has its locked figure under Surveyed or the table's under Estimated, and leaves the other blank | The headings, the other columns and rows, that every journey has a row, and writing them as CSV. Whole sheets are read back |
 | The load between two stops equals the table's riders on that link | |
 | A split's totals equal the table's riders who stay before the stop, ride through it and stay after it, and they count every rider once | The totals who'd wait less or longer in the list of stops, and dividing those who change into surveyed and estimated |
-| A half's peak is the table's highest load within it. It gains just when sharing buses by those peaks gives it more, by the percentage that's given, to the nearest whole number. The most crowded link never loses buses | The words for each outcome. That buses would be shared this way is an assumption (NOTES.md) |
+| A half's peak is the table's highest load within it. It gains just when sharing buses by those peaks gives it more, by the percentage that's given, to the nearest whole number. The most crowded link never loses buses, and a half that anyone rides never reads "100% fewer" | The rest of the words for each outcome. That buses would be shared this way is an assumption (NOTES.md) |
 | A journey changes buses just when it rides through the stop, and otherwise fares as its half does. Each that's listed as changing does so, and has its own figure | That the list is complete, and busiest first |
 
 That the estimates are within a rider of what scaling gives is only tested. They're compared with a formula, and with a plain scaling of 200 stops.

@@ -173,6 +173,7 @@ pub fn Half.service_text(self) -> Text {
   amount = if @service_change == 0 { "under 1" } else { "{@service_change.abs()}" }
   match @effect {
     :shorter_wait => "{amount}% more"
+    :longer_wait if @peak > 0 and @service_change.abs() > 99 => "over 99% fewer"
     :longer_wait => "{amount}% fewer"
     :same_wait | :changes_bus => "as today"
   }
