@@ -20,6 +20,12 @@ test "a count that isn't a whole number in range is refused, and can be correcte
   expect desk.state.study.route.stops[0].on == 999_999_999
 }
 
+test "a minus sign or a decimal point at the start of a count isn't dropped" {
+  var desk = open(route_of([(7, 0), (0, 7)]))
+  _ = desk.press(each("-3\r", ".5\r"))
+  expect desk.state.study.route == route_of([(7, 0), (0, 7)])
+}
+
 test "stops are inserted, renamed and deleted" {
   var desk = open(route_of([(7, 0), (0, 7)]))
   _ = desk.press("iDepot\r{down}r quay\r{down}d")
