@@ -3,8 +3,8 @@ import extra/term_ui as ui
 import extra/tui { Frame, Style }
 import ./app { App, Side }
 import ./drawing {
-  bad, bar, count_style, muted, plain, put_left, put_right, put_stop, selected_if, strong, widest,
-  window,
+  bad, bar, count_style, muted, number_keys, plain, put_left, put_right, put_stop, selected_if,
+  strong, widest, window,
 }
 
 const name_width = 24
@@ -32,8 +32,8 @@ pub fn handle_keys(edit state: App) {
 
   if ui.is_pressed(:char('d'), help: "delete") { state.remove_stop() }
   if ui.is_pressed(:enter) { state.ask(:count) }
-  for digit in "0123456789".chars {
-    if ui.is_pressed(:char(digit)) { state.ask(:count, "{digit}") }
+  for key in number_keys.chars {
+    if ui.is_pressed(:char(key)) { state.ask(:count, "{key}") }
   }
 }
 

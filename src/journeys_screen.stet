@@ -3,8 +3,8 @@ import extra/term_ui as ui
 import extra/tui { Frame, Style }
 import ./app { App }
 import ./drawing {
-  count_style, figure_style, muted, plain, put_left, put_right, put_stop, shorten, strong, widest,
-  window,
+  count_style, figure_style, muted, number_keys, plain, put_left, put_right, put_stop, shorten,
+  strong, widest, window,
 }
 import ./route { Journey }
 
@@ -17,8 +17,8 @@ pub fn handle_keys(edit state: App) {
 
   if ui.is_pressed(:enter, help: "lock") { state.ask_for_survey("") }
   if ui.is_pressed(:char('d'), help: "unlock") or ui.is_pressed(:delete) { state.unlock() }
-  for digit in "0123456789".chars {
-    if ui.is_pressed(:char(digit)) { state.ask_for_survey("{digit}") }
+  for key in number_keys.chars {
+    if ui.is_pressed(:char(key)) { state.ask_for_survey("{key}") }
   }
 }
 
