@@ -101,6 +101,12 @@ test "nothing is compared while the counts conflict" {
   expect screen.contains("once the counts are reconciled") and not screen.contains("would change")
 }
 
+test "while the counts conflict, the screen still says where the mark has moved to" {
+  var desk = open(four_stops())
+  expect desk.press("{down}m11\r\t\t").contains("Split at B (stop 2)")
+  expect desk.press("{down}m").contains("Split at C (stop 3)")
+}
+
 test "the table underlines the journeys that the split breaks" {
   var desk = open(four_stops())
   _ = desk.press("{down}m\t")
