@@ -45,6 +45,27 @@ test "no key changes a lock, apart from unlocking it or undoing" (
   }
 }
 
+test "an edit always changes the screen, and the mark is always named" (
+  seed: u64,
+  actions: List<Action>,
+) {
+  var desk = open(invented_route(seed, 5, 6, 25))
+  _ = desk.press(each("", "{down}m77\r\t\t"))
+  for action in actions.first_items(30) {
+    screen_before = desk.press(escape)
+    route_before = desk.state.study.route
+    screen = desk.press(action.keys)
+    observed = desk.state.study.route
+    expect observed == route_before or screen != screen_before
+    match observed.split {
+      some(at) => {
+        expect screen.contains("Split at {observed.stops[at].name} (stop {at + 1})")
+      }
+      none => { expect not screen.contains("Split at") }
+    }
+  }
+}
+
 test "undo goes back through every edit" (seed: u64, size: u8, actions: List<Action>) {
   original = invented_route(seed, size % 6, 6, 25)
   var desk = open(original)
