@@ -91,14 +91,16 @@ fn title_line(state: App) {
 }
 
 fn split_line(current: Study, columns: Size) {
-  :estimated(found) = current.outcome else return
-  comparison = split.compare(found.accepted, current.route.split else return)
-  place = current.route.label(comparison.at)
-  paragraph(
-    "Split at {place}: {comparison.changing} of {comparison.riders} riders would change buses.",
-    columns,
-    crossing,
-  )
+  at = current.route.split else return
+  effect: Text = match current.outcome {
+    :estimated(found) => {
+      comparison = split.compare(found.accepted, at)
+      "{comparison.changing} of {comparison.riders} riders would change buses"
+    }
+    :unreconciled(_) => "not compared yet"
+  }
+
+  paragraph("Split at {current.route.label(at)}: {effect}.", columns, crossing)
 }
 
 fn status_line(current: Study, columns: Size) {
