@@ -109,3 +109,11 @@ test "a narrow screen never shows part of a number" {
   var desk = open(route_of([(7777, 0), (0, 7777)]), (each(25..60), 24))
   expect not desk.press("").replace("7777", "").contains("7")
 }
+
+test "a number in a long name isn't cut short, in Hindi or with a separator" {
+  (number, start) = each(("४५६७८९", "४"), ("86,754", "86"), ("86.754", "86"))
+  var observed = route_of([(7, 0), (0, 7)])
+  observed.replace_stop(1, route.Stop { ..observed.stops[1], name: "Noida City, Sector {number}" })
+  var desk = open(observed)
+  expect not desk.press("").contains(start)
+}
