@@ -1,4 +1,5 @@
 // What has to hold on every screen, whatever is typed.
+import unicode
 import ./fixtures { invented_route, route_of }
 import ./folder { CantSave }
 import ./keyboard { down, end, escape, left, open, right, up }
@@ -93,16 +94,18 @@ test "every screen can be drawn at any size" (
   for _ in Screen.all { expect desk.press("{escape}\t") succeeds }
 }
 
-// Returns each number, with the sign or the mark that's before it.
+// Returns each number in any script, with its separators and the sign or the mark that's before it.
 fn numbers_in(screen: Str) -> List<Text> {
   var numbers = List<Text>(), number = ""
-  for char in "{screen} ".chars {
-    if not char.is_digit() {
-      if number.bytes.any(byte => byte.is_digit()) { numbers.push(number) }
+  chars = "{screen} ".char_list()
+  for at, char in chars {
+    is_in_number = unicode.is_digit(char) or (char is ',' | '.' and unicode.is_digit(chars[at + 1]))
+    if not is_in_number {
+      if number.char_list().any(each => unicode.is_digit(each)) { numbers.push(number) }
       number = ""
     }
 
-    if char is '0'..='9' | '~' | '[' | '-' { number.push_char(char) }
+    if is_in_number or char is '~' | '[' | '-' { number.push_char(char) }
   }
 
   numbers
@@ -148,6 +151,22 @@ test "at no size does any screen show part of a number" {
       expect screen.count("stop 2")
         == [21, 22, 23, 24, 25].sum(number => screen.count("stop {number}"))
     }
+  }
+}
+
+test "at no width does any screen show part of a number in a stop's name" {
+  name = each("Sector ", "Block", "") + each("4567", "४५६७", "45,678", "45.678") + each("", " West")
+  var observed = route_of([(9, 0), (0, 2), (0, 7)])
+  observed.replace_stop(1, route.Stop { ..observed.stops[1], name })
+  observed.mark_split(1)
+  var desk = open(observed, (200, 60))
+
+  // The table's headings are short even on a wide screen, so the name is read from the other two.
+  whole = Set.of(numbers_in("{desk.press("")} {desk.press("\t\t")} ~2 ~0"))
+  _ = desk.press("\t".repeat(each(0..3)))
+  for columns in 1..=60 {
+    desk.session.resize((columns, 60))
+    expect numbers_in(desk.frame().text()).filter(number => not whole.has(number)) == []
   }
 }
 
