@@ -1,4 +1,5 @@
 // The styles, keys and small drawing jobs that the screens share.
+import unicode
 import extra/term_ui as ui
 import extra/tui { Frame, Run, Style }
 import ./app { Side }
@@ -40,14 +41,16 @@ pub fn selected_if(is_selected: Bool, style: Style) -> Style {
   Style { ..style, reverse: is_selected }
 }
 
-const digits = ascii_set("0123456789")
+fn is_part_of_number(char: Char) -> Bool { unicode.is_digit(char) or char is ',' | '.' }
 
 // Cuts text down to `width` columns. A number at the cut goes altogether, since part of it would
 // read as another number.
 pub fn shorten(text: Str, width: Int) -> Text {
   if tui.display_width(text) <= width { return text }
   if width <= 0 { return "" }
-  "{tui.truncate(text, width).trim_suffix("…").trim_end_chars(digits)}…"
+  cut = tui.truncate(text, width)
+  (kept, _) = unicode.split_suffix_where(cut.trim_suffix("…"), is_part_of_number)
+  "{kept}…"
 }
 
 // Writes text from the column `start`, and shortens it if it would reach the frame's last column.
@@ -69,7 +72,7 @@ pub fn put_right(edit frame: Frame, end: Int, row: Int, text: Str, style: Style)
 pub fn paragraph(text: Str, columns: Size, style: Style) {
   width = max(columns - 1, 1)
   words = text.split(' ').map(word => {
-    if word.get(0) is some('0'..='9') { shorten(word, width) } else { "{word}" }
+    if word.chars.any(unicode.is_digit) { shorten(word, width) } else { "{word}" }
   })
 
   rows = tui.wrap([Run { text: words.join(" ") }], width)
