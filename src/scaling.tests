@@ -46,3 +46,9 @@ test "scaling says so if it runs out of work before it settles" {
   expect not scale(remainder, max_work: 1000).has_settled
   expect scale(remainder).has_settled
 }
+
+test "stops where nobody gets on or off count toward the work" {
+  counts: List<(Count, Count)> = [(9001, 0), (9000, 9000), (0, 9001)]
+  remainder = reconcile.reconcile(route_of(counts + List.filled(97, (Count(0), Count(0)))))
+  expect scale(remainder, max_work: 30_000).rounds <= 300
+}
