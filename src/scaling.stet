@@ -17,6 +17,11 @@ const max_rounds = 1_000_000
 pub data Scaled { riders: List<F64>, rounds: Size, has_settled: Bool }
 
 pub fn scale(remainder: Remainder, max_work: Size = work_limit) -> Scaled {
+  // **Scaling stops in time.** Each round visits every journey and every stop.
+  claim result.rounds <= min_rounds
+    or (result.rounds * remainder.journeys.size <= max_work
+      and result.rounds * remainder.on.size <= max_work)
+
   journeys = remainder.journeys
   n = remainder.on.size
   var riders = List.filled(journeys.size, 1.0)
