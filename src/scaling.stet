@@ -7,8 +7,8 @@ import ./route { Count }
 const tolerance = 0.001
 
 // Scaling is slow to settle where a tiny share of the riders links two parts of a route. It stops
-// after about this many updates of a cell, within a range of rounds, so that the screen doesn't
-// freeze.
+// after about this many updates of a cell or a stop, within a range of rounds, so that the screen
+// doesn't freeze.
 const work_limit = 300_000_000
 const min_rounds = 200
 const max_rounds = 1_000_000
@@ -30,7 +30,7 @@ pub fn scale(remainder: Remainder, max_work: Size = work_limit) -> Scaled {
   var row_sums = List.filled(n, 0.0)
   for journey in journeys { row_sums[journey.from] += 1.0 }
 
-  last_round = (max_work / journeys.size).clamp(min_rounds, max_rounds)
+  last_round = (max_work / max(journeys.size, n)).clamp(min_rounds, max_rounds)
   for round in 1..=last_round {
     row_factors = factors(remainder.on, row_sums)
     var column_sums = List.filled(n, 0.0)
