@@ -43,10 +43,11 @@ The proofs are about calls that return. None says that the program can't panic.
 | Proved | Only tested |
 |-|-|
 | The screens are given either a table for the counts and locks as they are now, or a conflict whose numbers are true and which no table could fit (src/evidence.stet) | That working this out never panics, so that a table is found whenever one exists. Small routes are compared with a full search. Also the words of each report, and which counts it turns red |
-| A lock can't be overwritten, and only unlocking or undoing takes one away. Inserting or deleting a stop keeps every lock between the same two stops, adds none, and leaves the other stops alone | That the stop which is inserted or deleted is the one that's selected |
-| Renaming a stop or typing a count changes just that name or count. Locking and unlocking change just the selected journey's lock. Those two and marking a split leave the counts alone | Which key does what, reading a typed number, and moving the selection. The route is compared with a plain model after every key |
-| Every edit is noted as due to be saved, and can be undone. Undo takes back just the last one | That the file is then written and reads back the same, or the planner is told. That's tried with a full disk, signals and simulated faults |
-| route.json is only written after the folder has been locked and the route loaded. A comparison is only ever written as a new file | That a file which isn't valid fails to load, and that the lock keeps a second copy out |
+| A lock can't be overwritten, and only unlocking or undoing takes one away. Inserting or deleting a stop keeps every lock between the same two stops, adds none, and leaves the other stops alone. The stop that's deleted is the selected one | That a new stop goes beside the selected one |
+| Renaming a stop or typing a count changes just that name or count. Locking and unlocking change just the selected journey's lock. Marking a split puts the mark at the selected stop, or clears it if it's there, and leaves the counts and locks alone | Which key does what, reading a typed number, and moving the selection. The route is compared with a plain model after every key |
+| Every edit is noted as due to be saved, and can be undone. Undo takes back just the last one. A save only counts once writing the file has succeeded | That a save is then tried, and the file reads back the same, or the planner is told. That's tried with a full disk, signals and simulated faults |
+| route.json is only written after the folder has been locked, and the file has been read as a route or found missing. A comparison is only ever written as a new file | That a file which isn't valid fails to load, that the lock is kept and keeps a second copy out, and that a route.json which something else has changed isn't written over |
+| Scaling stops within its limit of work, or after 200 rounds | |
 | A journey's figure is marked as surveyed just when it's locked, and is otherwise the table's. Its text is its own number, in brackets if it was surveyed and after `~` if it's an estimate | That each screen draws a figure, count or load under the right stops wherever it has scrolled to, and never shows part of a number when it's small. |
 | A journey's row of the saved comparison has its locked figure under Surveyed or the table's under Estimated, and leaves the other blank | The headings, the other columns and rows, that every journey has a row, and writing them as CSV. Whole sheets are read back |
 | The load between two stops equals the table's riders on that link | |

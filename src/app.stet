@@ -168,6 +168,9 @@ fn App.replace_stop(edit self, stop: Stop) {
 }
 
 fn App.add_stop(edit self, at: Size, name: Name) {
+  claim @study.route.stops
+    == (old @study.route.stops)[..at] + [Stop { name }] + (old @study.route.stops)[at..]
+
   @change_route((edit changed) => changed.insert_stop(at, Stop { name }))
   (@row, @side) = (at, :on)
 }
@@ -214,6 +217,15 @@ fn App.set_count(edit self, count: Count) {
 }
 
 pub fn App.remove_stop(edit self) {
+  // **Deleting takes just the stop that's selected,** unless it has a lock.
+  spec before = old @study.route
+  spec at = old @row
+  claim if (any journey, _ in before.surveys { journey.from == at or journey.to == at }) {
+    @study.route == before
+  } else {
+    @study.route.stops == before.stops[..at] + before.stops[at + 1..]
+  }
+
   name = @study.route.stops[@row].name
   row = @row
   @change_route((edit changed) => changed.remove_stop(row)) catch refusal {
@@ -240,7 +252,7 @@ fn App.lock(edit self, riders: Count) {
       or @study.route.surveys.get(other) == (old @study.route.surveys).get(other)
   }
 
-  claim @study.route.stops == old @study.route.stops
+  claim @study.route.stops == old @study.route.stops, @study.route.split == old @study.route.split
 
   journey = @journey
   @change_route((edit changed) => changed.lock(journey, riders)) catch refusal {
@@ -255,7 +267,7 @@ pub fn App.unlock(edit self) {
       == if each == old @journey { none } else { (old @study.route.surveys).get(each) }
   }
 
-  claim @study.route.stops == old @study.route.stops
+  claim @study.route.stops == old @study.route.stops, @study.route.split == old @study.route.split
 
   journey = @journey
   riders = @study.route.surveys.get(journey) else return @refuse("That journey isn't locked.")
@@ -267,6 +279,16 @@ pub fn App.unlock(edit self) {
 pub fn App.toggle_split(edit self) {
   claim @study.route.stops == old @study.route.stops,
     @study.route.surveys == old @study.route.surveys
+
+  // **The mark goes to the selected stop,** and is only cleared by choosing its own stop.
+  spec chosen = old (if @screen is :journeys { @journey.from } else { @row })
+  claim if old @study.route.split == chosen {
+    @study.route.split is none
+  } else if 0 < chosen < @study.route.stops.size - 1 {
+    @study.route.split == chosen
+  } else {
+    @study.route.split == old @study.route.split
+  }
 
   at = if @screen is :journeys { @journey.from } else { @row }
   mark: Size? = if @study.route.split == at { none } else { at }

@@ -9,6 +9,9 @@ pub data CantSave { reason: LogLine }
 // Creates the folder if it's new, and keeps other copies of the program out until the lock is
 // dropped. They would overwrite each other's edits.
 pub fn reserve(folder: Path) -> io.Lock {
+  claim if succeeds { io.lock(shared: false) returned _ }
+  claim never uses files except [io.make_folders, io.lock]
+
   io.make_folders(folder) catch e { fail CantOpen { reason: "{e}" } }
   io.lock("{folder}/", 0s) catch e {
     if e.reason is :busy {
@@ -22,6 +25,10 @@ pub fn reserve(folder: Path) -> io.Lock {
 // A file that can't be read is a failure and not an empty route, since the next edit would erase
 // it.
 pub fn load_route(folder: Path) -> Route {
+  claim if succeeds {
+    route_file.decode returned result or io.read failed io.Error { reason: :missing, .. }
+  }
+
   claim never uses files except [io.read]
 
   bytes = io.read("{folder}/route.json") catch e {
@@ -37,6 +44,7 @@ pub fn load_route(folder: Path) -> Route {
 // Only replaces a file that has one of the `expected` routes. The lock doesn't stop the planner
 // from editing the file, or from renaming the folder and giving its name to another.
 pub fn save_route(folder: Path, observed: Route, expected: [Frozen<Route>]) {
+  claim if succeeds { io.update returned _ }
   claim never uses files except [io.update]
 
   io.update("{folder}/route.json", wait: 0s, f: had => {

@@ -47,6 +47,9 @@ fn autosave(path: Path, edit state: App) {
 }
 
 fn save(path: Path, edit state: App) {
+  // **The route only counts as saved once it has been written.**
+  claim if state.saving is :saved { folder.save_route returned _ }
+
   state.save_route((observed, expected) => folder.save_route(path, observed, expected))
 }
 
