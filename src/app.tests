@@ -153,6 +153,12 @@ test "each key changes just what it should" (seed: u64, size: u8, steps: List<St
   }
 }
 
+test "Home goes to the boardings, even while there are no stops" {
+  var desk = open(route_of([(0, 15)]))
+  _ = desk.press("{right}d{home}u12\r")
+  expect desk.state.study.route == route_of([(12, 15)])
+}
+
 test "renaming a stop keeps its counts, its locks and its mark" {
   var desk = open(route_of([(9, 0), (2, 4), (0, 7)], [(0, 1, 4)]))
   _ = desk.press("{down}mr{backspace}Ashram\r")
