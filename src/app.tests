@@ -148,7 +148,7 @@ test "each key changes just what it should" (seed: u64, size: u8, steps: List<St
     if desk.state.saving is :due { desk.state.save_route((observed, _) => file = observed) }
     expect file == desk.state.study.route and file.stops.size == model.sheet.entries.size
     expect sheet_of(file, model.sheet.ids()) == model.sheet
-    expect desk.state.row == model.row
+    expect desk.state.row == model.row and (desk.state.side is :off) == model.is_on_exits
     expect desk.state.journey == Journey { from: model.from, to: model.to }
   }
 }
