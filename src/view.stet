@@ -66,15 +66,16 @@ fn handle_keys(edit state: App, save_report: fn(Str) -> Text fails io.Error) {
 
   if ui.is_pressed(:char('u'), help: "undo") { state.undo() }
 
-  stop_count = state.study.route.stops.size
+  // This reaches the edge of any screen, even an empty one.
+  far = state.study.route.stops.size + 1
   if ui.is_pressed(:up) { state.move(-1, 0) }
   if ui.is_pressed(:down) { state.move(1, 0) }
   if ui.is_pressed(:left) { state.move(0, -1) }
   if ui.is_pressed(:right) { state.move(0, 1) }
   if ui.is_pressed(:page_up) { state.move(-page_rows, 0) }
   if ui.is_pressed(:page_down) { state.move(page_rows, 0) }
-  if ui.is_pressed(:home) { state.move(-stop_count, -stop_count) }
-  if ui.is_pressed(:end) { state.move(stop_count, stop_count) }
+  if ui.is_pressed(:home) { state.move(-far, -far) }
+  if ui.is_pressed(:end) { state.move(far, far) }
 }
 
 fn title_line(state: App) {
