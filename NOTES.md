@@ -3,6 +3,7 @@
 ## Open questions
 - **Who gains from a split?** The spec asks who would gain or lose, but gives no timetable, fleet or distances. We assume that today's buses are shared between the two halves so that both are equally full at their busiest, and that every stop-to-stop link takes the same time. A rider who stays within a half gains if it gets more buses, and loses if it gets fewer. A rider who has to change buses always loses.
 - **Who accepts a table?** We take "accepted" to mean that the program has checked it. There's no step where the planner approves one.
+- **May rounding put a rider on a very unlikely journey?** Each estimate is its fraction rounded up or down, as near as the counts allow. With only a few riders at each stop, a journey that scaling puts at almost 0 can become `~1`. Preferring likelier journeys would move the other estimates further from their fractions.
 
 ## Rules that must always hold
 1. Nobody gets off before boarding, or at the stop where they boarded.

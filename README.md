@@ -29,7 +29,7 @@ For a tour, press `e` to load an example, and Tab to see its journeys. Press Tab
 3. Each fraction is rounded up or down so that every count still matches (src/rounding.stet), and the table is checked (src/journeys.stet).
 4. At a split, riders who pass through the stop have to change buses. Today's buses are shared between the halves by their peak loads, so riders within the busier half wait less, and those within the quieter half wait longer. This assumes that every link takes the same time (src/split.stet).
 
-The observations are in src/route.stet, the interface's state in src/app.stet, its screens in src/view.stet and src/*_screen.stet, and the files in src/folder.stet. A table for 200 stops takes about 0.05 s, and one for 1,000 about 4 s.
+The observations are in src/route.stet, the interface's state in src/app.stet, its screens in src/view.stet and src/*_screen.stet, and the files in src/folder.stet. A table for 200 stops takes from 0.05 s to about a second, the longest when most journeys are short, and one for 1,000 about 4 s.
 
 ## What's proved, and what isn't
 The proofs are about calls that return. None says that the program can't panic.
@@ -48,11 +48,11 @@ The proofs are about calls that return. None says that the program can't panic.
 | Every edit is noted as due to be saved, and can be undone. Undo takes back just the last one. A save only counts once writing the file has succeeded | That a save is then tried, and the file reads back the same, or the planner is told. That's tried with a full disk, signals and simulated faults |
 | route.json is only written after the folder has been locked, and the file has been read as a route or found missing. A comparison is only ever written as a new file | That a file which isn't valid fails to load, that the lock is kept and keeps a second copy out, and that a route.json which something else has changed isn't written over |
 | Scaling stops within its limit of work, or after 200 rounds | |
-| A journey's figure is marked as surveyed just when it's locked, and is otherwise the table's. Its text is its own number, in brackets if it was surveyed and after `~` if it's an estimate | That each screen draws a figure, count or load under the right stops wherever it has scrolled to, and never shows part of a number when it's small. |
+| A journey's figure is marked as surveyed just when it's locked, and is otherwise the table's. Its text is its own number, in brackets if it was surveyed and after `~` if it's an estimate | That each screen draws a figure, count or load under the right stops wherever it has scrolled to, never shows part of a number when it's small, and leaves room for the messages. |
 | A journey's row of the saved comparison has its locked figure under Surveyed or the table's under Estimated, and leaves the other blank | The headings, the other columns and rows, that every journey has a row, and writing them as CSV. Whole sheets are read back |
 | The load between two stops equals the table's riders on that link | |
 | A split's totals equal the table's riders who stay before the stop, ride through it and stay after it, and they count every rider once | The totals who'd wait less or longer in the list of stops, and dividing those who change into surveyed and estimated |
 | A half's peak is the table's highest load within it. It gains just when sharing buses by those peaks gives it more, by the percentage that's given, to the nearest whole number. The most crowded link never loses buses, and a half that anyone rides never reads "100% fewer" | The rest of the words for each outcome. That buses would be shared this way is an assumption (NOTES.md) |
 | A journey changes buses just when it rides through the stop, and otherwise fares as its half does. Each that's listed as changing does so, and has its own figure | That the list is complete, and busiest first |
 
-That the estimates are within a rider of what scaling gives is only tested. They're compared with a formula, and with a plain scaling of 200 stops.
+That the estimates are within a rider of what scaling gives, once it has settled, is only tested. They're compared with a formula, and with a plain scaling of 200 stops.
