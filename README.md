@@ -44,15 +44,15 @@ The proofs are about calls that return. None says that the program can't panic.
 |-|-|
 | The screens are given either a table for the counts and locks as they are now, or a conflict whose numbers are true and which no table could fit (src/evidence.stet) | That working this out never panics, so that a table is found whenever one exists. Small routes are compared with a full search. Also the words of each report, and which counts it turns red |
 | A lock can't be overwritten, and only unlocking or undoing takes one away. Inserting or deleting a stop keeps every lock between the same two stops, adds none, and leaves the other stops alone. The stop that's deleted is the selected one | That a new stop goes beside the selected one |
-| Renaming a stop or typing a count changes just that name or count. Locking and unlocking change just the selected journey's lock. Marking a split puts the mark at the selected stop, or clears it if it's there, and leaves the counts and locks alone | Which key does what, reading a typed number, and moving the selection. The route is compared with a plain model after every key |
+| Renaming a stop or typing a count changes just that name or count. Locking and unlocking change just the selected journey's lock. Marking a split puts the mark at the selected stop unless that's an end, or clears it if it's there already, and leaves the counts and locks alone | Which key does what, reading a typed number, and moving the selection. The route is compared with a plain model after every key |
 | Every edit is noted as due to be saved, and can be undone. Undo takes back just the last one. A save only counts once writing the file has succeeded | That a save is then tried, and the file reads back the same, or the planner is told. That's tried with a full disk, signals and simulated faults |
 | route.json is only written after the folder has been locked, and the file has been read as a route or found missing. A comparison is only ever written as a new file | That a file which isn't valid fails to load, that the lock is kept and keeps a second copy out, and that a route.json which something else has changed isn't written over |
 | Scaling stops within its limit of work, or after 200 rounds | |
-| A journey's figure is marked as surveyed just when it's locked, and is otherwise the table's. Its text is its own number, in brackets if it was surveyed and after `~` if it's an estimate | That each screen draws a figure, count or load under the right stops wherever it has scrolled to, never shows part of a number when it's small, and leaves room for the messages. |
+| A journey's figure is marked as surveyed just when it's locked, and is otherwise the table's. Its text is its own number, in brackets if it was surveyed and after `~` if it's an estimate | That each screen draws a figure, count or load under the right stops wherever it has scrolled to, never shows part of a number when it's small, and leaves room for the messages |
 | A journey's row of the saved comparison has its locked figure under Surveyed or the table's under Estimated, and leaves the other blank | The headings, the other columns and rows, that every journey has a row, and writing them as CSV. Whole sheets are read back |
 | The load between two stops equals the table's riders on that link | |
 | A split's totals equal the table's riders who stay before the stop, ride through it and stay after it, and they count every rider once | The totals who'd wait less or longer in the list of stops, and dividing those who change into surveyed and estimated |
-| A half's peak is the table's highest load within it. It gains just when sharing buses by those peaks gives it more, by the percentage that's given, to the nearest whole number. The most crowded link never loses buses, and a half that anyone rides never reads "100% fewer" | The rest of the words for each outcome. That buses would be shared this way is an assumption (NOTES.md) |
+| A half's peak is the table's highest load within it. It gains just when sharing buses by those peaks gives it more, by the percentage that's given, to the nearest whole number. The most crowded link never loses buses, and a half that anyone rides never reads "100% fewer" | The rest of the words for each outcome, and putting them on the screen and in the file. That buses would be shared this way is an assumption (NOTES.md) |
 | A journey changes buses just when it rides through the stop, and otherwise fares as its half does. Each that's listed as changing does so, and has its own figure | That the list is complete, and busiest first |
 
 That the estimates are within a rider of what scaling gives, once it has settled, is only tested. They're compared with a formula, and with a plain scaling of 200 stops.
