@@ -3,7 +3,7 @@ import io
 import unicode
 import ./folder { CantSave }
 import ./report
-import ./route { Count, Journey, Name, Refusal, Route, Stop, max_count }
+import ./route { Count, Journey, Name, Refusal, Route, Side, Stop, max_count }
 import ./route_file
 import ./study { Study }
 
@@ -12,8 +12,6 @@ pub table Screen | title: Str {
   journeys       | "Journeys"
   split          | "Split"
 }
-
-pub type Side = on | off
 
 // What the planner is typing. All but a new stop are about the selection.
 pub type Question = new_stop(at: Size) | name | count | survey

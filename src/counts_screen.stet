@@ -1,11 +1,12 @@
 // The list of stops, with their counts and the load between each and the next.
 import extra/term_ui as ui
 import extra/tui { Frame, Style }
-import ./app { App, Side }
+import ./app { App }
 import ./drawing {
   bad, bar, count_style, muted, number_keys, plain, put_left, put_right, put_stop, selected_if,
   strong, widest, window,
 }
+import ./route { Side }
 
 const name_width = 24
 

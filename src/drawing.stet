@@ -2,9 +2,8 @@
 import unicode
 import extra/term_ui as ui
 import extra/tui { Frame, Run, Style }
-import ./app { Side }
 import ./journeys { Figure }
-import ./route { Route }
+import ./route { Route, Side }
 import ./study { Study }
 
 pub const plain = Style {}

@@ -4,7 +4,7 @@ import ./counting
 import ./journeys { fits }
 import ./route { Count, Journey, Route }
 
-spec fn is_locked(observed: Route, from: Int, to: Int) -> Bool {
+pub spec fn is_locked(observed: Route, from: Int, to: Int) -> Bool {
   0 <= from < to < observed.stops.size and observed.surveys.has(Journey { from, to })
 }
 

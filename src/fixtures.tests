@@ -90,3 +90,19 @@ pub fn invented_route(seed: u64, n: Size, busiest: Size, percent_locked: Size) -
 
   route_of(counts, surveys)
 }
+
+// Moves each count up or down by as much as `percent` of itself, rounded up. Even a count of 0 may
+// be one out.
+pub fn miscounted_route(exact: Route, seed: u64, percent: Size) -> Route {
+  var rng = random.new(seed), typed = copy exact
+  for at, stop in exact.stops {
+    counts = [stop.on, stop.off].map(count => {
+      error = ((count + 1) * percent).ceil_div(100)
+      Count(max(count - error + rng.below(2 * error + 1), 0))
+    })
+
+    typed.replace_stop(at, Stop { ..stop, on: counts[0], off: counts[1] })
+  }
+
+  typed
+}

@@ -65,7 +65,7 @@ spec fn leaves_out_surveys(remainder: Remainder, observed: Route, end: Int) -> B
 }
 
 // Returns the surveyed riders who got on at a stop, and those who got off there.
-fn surveyed_at(observed: Route, at: Size) -> (Int, Int) {
+pub fn surveyed_at(observed: Route, at: Size) -> (Int, Int) {
   require at < observed.stops.size
 
   claim result.0 == locked_from(observed, at), result.1 == locked_to(observed, at)

@@ -8,6 +8,9 @@ pub type Name = Text where not it.is_blank(), "can't be blank"
 
 pub data Stop { name: Name, on: Count = 0, off: Count = 0 }
 
+// Which of a stop's two counts is meant.
+pub type Side = on | off
+
 // The positions of the stops where a rider gets on and off.
 pub data Journey { from: Size, to: Size }
 
