@@ -23,6 +23,8 @@ pub type Route {
   pub readonly surveys: Map<Journey, Count> = Map(),
   // The stop where the planner is thinking of splitting the route.
   pub readonly split: Size? = none,
+  // Whether to balance counts that don't agree. `stops` has them as they were typed, either way.
+  pub readonly is_balancing: Bool = false,
 }
   // **Surveys go forward.** A surveyed journey ends at a later stop of the route.
   claim every journey, _ in @surveys { journey.from < journey.to < @stops.size }
@@ -78,6 +80,8 @@ pub fn Route.mark_split(edit self, at: Size?) {
   if at is some(stop) and not @can_split_at(stop) { fail Refusal.not_on_the_way }
   @split = at
 }
+
+pub fn Route.set_balancing(edit self, is_on: Bool) { @is_balancing = is_on }
 
 pub fn Route.replace_stop(edit self, at: Size, take stop: Stop) {
   require at < @stops.size

@@ -4,7 +4,15 @@ import ./route { Count, Journey, Route, Stop }
 
 type StopNumber = Size where it >= 1
 data Survey { from: StopNumber, to: StopNumber, riders: Count }
-data RouteFile { stops: List<Stop>, surveys: List<Survey> = [], split_at: StopNumber? = none }
+
+data RouteFile {
+  stops: List<Stop>,
+  surveys: List<Survey> = [],
+  split_at: StopNumber? = none,
+  // This is left out while it's off, so that earlier versions can still open the file.
+  balancing: Bool? = none,
+}
+
 RouteFile is Json { is_saved = true }
 
 pub data Invalid { reason: LogLine }
@@ -16,7 +24,8 @@ pub fn encode(observed: Route) -> Text {
 
   surveys.sort_by(survey => (survey.from, survey.to))
   split_at = observed.split.map(at => StopNumber(at + 1))
-  json.pretty(json.encode(RouteFile { stops: observed.stops, surveys, split_at })) + "\n"
+  balancing: Bool? = if observed.is_balancing { true } else { none }
+  json.pretty(json.encode(RouteFile { stops: observed.stops, surveys, split_at, balancing })) + "\n"
 }
 
 // The route is built by the same edits as at the keyboard, so a file can't get past their rules.
@@ -40,5 +49,6 @@ pub fn decode(bytes: [u8]) -> Route {
     fail Invalid { reason: "split_at isn't a stop between the first and the last" }
   }
 
+  observed.set_balancing(file.balancing == true)
   observed
 }

@@ -6,10 +6,11 @@ fn problem_with_surveys(surveys: Str) -> Text {
   "valid"
 }
 
-test "a route reads back as it was" (seed: u64, size: u8, first: Stop) {
+test "a route reads back as it was" (seed: u64, size: u8, first: Stop, is_balancing: Bool) {
   var observed = invented_route(seed, size % 12, 50, 30)
   observed.insert_stop(0, first)
   if observed.can_split_at(size % 5) { observed.mark_split(size % 5) }
+  observed.set_balancing(is_balancing)
   expect decode(encode(observed)) == observed
 }
 
@@ -36,4 +37,10 @@ test "a stop with a bad count, a blank name or a misspelled field is refused" {
 
 test "a split at the end of the route is refused" {
   expect decode(`{"stops": [{"name": "A"}, {"name": "B"}], "split_at": 2}`) fails Invalid { .. }
+}
+
+test "balancing is off unless the file says otherwise, and is only written while it's on" {
+  expect not decode(each(`{"stops": []}`, `{"stops": [], "balancing": false}`)).is_balancing
+  expect decode(`{"stops": [], "balancing": true}`).is_balancing
+  expect not encode(route_of([(5, 0), (0, 4)])).contains("balancing")
 }
