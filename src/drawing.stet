@@ -25,8 +25,9 @@ pub fn figure_style(figure: Figure) -> Style {
   }
 }
 
-// A count stands out if it's part of a conflict.
+// A count stands out if it's part of a conflict, or would be too large once balanced.
 pub fn count_style(current: Study, at: Size, side: Side) -> Style {
+  if current.outcome is :too_large(count) and count.stop == at and count.side == side { return bad }
   reason = current.conflict() else return plain
   is_involved = match side {
     :on => reason.involves_on(at)

@@ -106,3 +106,9 @@ pub fn miscounted_route(exact: Route, seed: u64, percent: Size) -> Route {
 
   typed
 }
+
+pub fn with_balancing(take typed: Route) -> Route {
+  var switched = typed
+  switched.set_balancing(true)
+  switched
+}

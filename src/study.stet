@@ -1,33 +1,58 @@
 // A route together with what follows from it, so that the two can't get out of step.
+import ./balancing { TooLarge, is_balanced }
 import ./conflict { Conflict }
 import ./estimate { Estimate }
 import ./evidence { is_true }
 import ./journeys { Figure }
 import ./route { Journey, Route }
 
-pub type Outcome = estimated(Estimate) | unreconciled(Conflict)
+// An Estimate's own route has the counts that its table matches, which may be balanced ones.
+pub type Outcome = estimated(Estimate) | unreconciled(Conflict) | too_large(TooLarge)
 
+// `route` is always as it was typed.
 pub type Study { pub readonly route: Route, pub readonly outcome: Outcome }
-  // **The table is never stale.** It's for the counts and the locks as they are now.
-  claim if @outcome is :estimated(found) { identical(found.accepted.route, @route) }
-  // **There's only no table when a true report says why.**
-  claim if @outcome is :unreconciled(report) { is_true(report, @route) }
+  // **The table is never stale.** It's for the counts and the locks as they are now, or with
+  // balancing on, for a balanced copy of them.
+  claim if @outcome is :estimated(found) {
+    identical(found.accepted.route, @route)
+      or (needs_balancing(@route) and is_balanced(found.accepted.route, @route))
+  }
+
+  // **There's only no table when a true report says why,** or with balancing on, when a count would
+  // be too large.
+  claim if @outcome is :unreconciled(report) { is_true(report, @route) and not @route.is_balancing }
+  claim if @outcome is :too_large(_) { needs_balancing(@route) }
+
+// **Counts that already fit stay as they are,** since no table fits counts that have a true report.
+spec fn needs_balancing(typed: Route) -> Bool {
+  typed.is_balancing and any report: Conflict { is_true(report, typed) }
+}
 
 pub fn Study.new(take route: Route) -> Study {
   claim identical(result.route, route)
 
   found = estimate.estimate(route) catch reason {
-    return Study { route, outcome: :unreconciled(reason) }
+    if not route.is_balancing { return Study { route, outcome: :unreconciled(reason) } }
+    balanced = balancing.balance(route) catch count {
+      return Study { route, outcome: :too_large(count) }
+    }
+
+    estimate.estimate(balanced) catch _ { panic("a table fits balanced counts") }
   }
 
   Study { route, outcome: :estimated(found) }
+}
+
+// The route with the counts that are in use. They're the typed ones while there's no table.
+pub fn Study.in_use(self) -> read Route {
+  if @outcome is :estimated(found) { found.accepted.route } else { @route }
 }
 
 pub fn Study.conflict(self) -> Conflict? {
   if @outcome is :unreconciled(reason) { reason } else { none }
 }
 
-// Returns none for an unlocked journey while the counts can't be reconciled.
+// Returns none for an unlocked journey while there's no table.
 pub fn Study.figure(self, journey: Journey) -> Figure? {
   require @route.is_journey(journey)
 
@@ -42,12 +67,12 @@ pub fn Study.figure(self, journey: Journey) -> Figure? {
     match @outcome {
       :estimated(found) => result is some(:estimated(riders))
         and riders == found.accepted.riders[journey.from][journey.to]
-      :unreconciled(_) => result is none
+      :unreconciled(_) | :too_large(_) => result is none
     }
   }
 
   match @outcome {
     :estimated(found) => found.accepted.figure(journey)
-    :unreconciled(_) => Figure.surveyed(try @route.surveys.get(journey))
+    :unreconciled(_) | :too_large(_) => Figure.surveyed(try @route.surveys.get(journey))
   }
 }

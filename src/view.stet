@@ -3,9 +3,10 @@ import io
 import extra/term_ui as ui
 import extra/tui { Style }
 import ./app { App, Question, Screen }
+import ./changes
 import ./counts_screen
 import ./drawing {
-  bad, crossing, figure_style, good, muted, paragraph, selected_if, shorten, strong, warning,
+  bad, crossing, figure_style, good, muted, paragraph, plain, selected_if, shorten, strong, warning,
   widest,
 }
 import ./help
@@ -42,6 +43,7 @@ pub fn show(edit state: App, save_report: fn(Str) -> Text fails io.Error) {
 
     ui.separator()
     split_line(state.study, columns)
+    balancing_line(state.study, columns)
     status_line(state.study, columns)
     if state.saving is :failed(reason) { paragraph("Not saved: {reason}", columns, bad) }
     notice_line(state, columns)
@@ -98,10 +100,21 @@ fn split_line(current: Study, columns: Size) {
       comparison = split.compare(found.accepted, at)
       "{comparison.changing} of {comparison.riders} riders would change buses"
     }
-    :unreconciled(_) => "not compared yet"
+    :unreconciled(_) | :too_large(_) => "not compared yet"
   }
 
   paragraph("Split at {current.route.label(at)}: {effect}.", columns, crossing)
+}
+
+fn balancing_line(current: Study, columns: Size) {
+  if not current.route.is_balancing { return }
+  if current.outcome is :too_large(count) {
+    return paragraph("Balancing is on, but {count.explain(current.route)}.", columns, bad)
+  }
+
+  changed = changes.between(current.route, current.in_use())
+  paragraph(changed.explain(), columns, plain)
+  if changed.is_large { paragraph("{changes.large_warning}.", columns, warning) }
 }
 
 fn status_line(current: Study, columns: Size) {
@@ -109,13 +122,16 @@ fn status_line(current: Study, columns: Size) {
   match current.outcome {
     :unreconciled(reason) =>
       paragraph("Can't be reconciled. {reason.explain(current.route)}", columns, bad)
+    :too_large(_) =>
+      paragraph("No count can be above {max_count}, so there are no estimates.", columns, bad)
     :estimated(found) => {
+      matches = "The table matches {changes.matched_counts(current.route)}"
       rounds = found.rounds.with_noun("round", "rounds")
       if found.has_settled {
-        paragraph("The table matches every count, after {rounds} of scaling.", columns, muted)
+        paragraph("{matches}, after {rounds} of scaling.", columns, muted)
       } else {
         paragraph(
-          "The table matches every count, but its estimates are rough: scaling hadn't settled after {rounds}.",
+          "{matches}, but its estimates are rough: scaling hadn't settled after {rounds}.",
           columns,
           warning,
         )

@@ -1,6 +1,6 @@
 // What has to hold on every screen, whatever is typed.
 import unicode
-import ./fixtures { invented_route, route_of }
+import ./fixtures { invented_route, route_of, with_balancing }
 import ./folder { CantSave }
 import ./keyboard { down, end, escape, left, open, right, up }
 import ./route { Count, Route }
@@ -228,4 +228,56 @@ test "the help doesn't cover an estimate's mark, which would leave it looking li
   var desk = open(Route.new(), (100, 24))
   expect desk.press("e\t").contains("~8 ~7")
   expect not desk.press("?").contains("│8")
+}
+
+fn balanced_screen(counts: [(Count, Count)], surveys: [(Size, Size, Count)] = []) -> Text {
+  var desk = open(with_balancing(route_of(counts, surveys)))
+  desk.press("\t".repeat(each(0..3)))
+}
+
+test "every screen says how far the counts were balanced, and just a tenth isn't large" {
+  screen = balanced_screen([(50, 0), (30, 18), (20, 27), (0, 45)])
+  expect screen.contains("Balancing is on, and changed the counts by 10 passengers.")
+  expect screen.contains("matches every balanced count") and not screen.contains("every count")
+  expect not screen.contains("Large adjustment")
+}
+
+test "every screen warns if the counts changed by more than a tenth of the typed boardings" {
+  (screen, passengers) = match each(0..5) {
+    0 => (balanced_screen([(10, 0), (50, 20), (40, 20), (0, 40)]), 40)
+    1 => (balanced_screen([(50, 0), (30, 18), (20, 27), (0, 45)], [(0, 1, 12)]), 22)
+    2 => (balanced_screen([(10, 3), (20, 0), (7, 30)], [(0, 2, 15)]), 20)
+    3 => (balanced_screen([(99, 0), (0, 89)]), 10)
+    else => (balanced_screen([(99, 0), (0, 109)], [(0, 1, 109)]), 10)
+  }
+
+  expect screen.contains("changed the counts by {passengers} passengers.")
+  expect screen.contains("Large adjustment: check the counts")
+}
+
+test "every screen says so if balancing changed nothing, even with no stops" {
+  screen = balanced_screen([(Count(7), Count(0)), (0, 7)].first_items(each(0, 2)))
+  expect screen.contains("Balancing is on, and changed nothing.") and not screen.contains("Large")
+}
+
+test "every screen names a count that would be too large, and has no estimates" {
+  screen = balanced_screen([(max_count, 0), (1, 0), (0, 5)])
+  expect screen.contains(
+    "Balancing is on, but the balanced exits at C (stop 3) would be too large."
+  )
+  expect not screen.contains("matches")
+    and not numbers_in(screen).any(each => each.starts_with("~"))
+}
+
+test "no comparison is saved while a count would be too large" {
+  var desk = open(with_balancing(route_of([(max_count, 0), (1, 0), (0, 5)])))
+  screen = desk.press("{down}ms")
+  expect screen.contains("not compared yet") and screen.contains("Reconcile the counts before")
+}
+
+test "the split follows the balanced counts" {
+  var desk = open(with_balancing(route_of([(50, 0), (30, 18), (20, 27), (0, 45)])))
+  screen = desk.press("\t\t{down}m")
+  expect screen.contains("30 of 100 riders would change buses")
+  expect screen.contains("Today The whole route 100 60")
 }
