@@ -1,6 +1,22 @@
 // How far balancing has moved the counts from what was typed.
 import ./route { Route }
 
+// A count or a total, as it was typed and as it's used.
+pub data Reading { typed: Int, in_use: Int }
+
+pub fn Reading.is_changed(self) -> Bool { @in_use != @typed }
+
+pub fn Reading.text(self) -> Text {
+  // **A changed count never looks like a typed one,** even without color.
+  claim if @in_use == @typed {
+    result.to_int() == some(@typed)
+  } else {
+    result.strip_prefix("*")?.to_int() == some(@in_use)
+  }
+
+  if @is_changed() { "*{@in_use}" } else { "{@typed}" }
+}
+
 pub const large_warning = "Large adjustment: check the counts"
 
 // `passengers` is the sum of every difference, up or down.

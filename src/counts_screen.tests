@@ -1,5 +1,6 @@
+import ./balancing
 import ./drawing { bad }
-import ./fixtures { invented_route, route_of }
+import ./fixtures { invented_route, miscounted_route, route_of, with_balancing }
 import ./keyboard { backspace, down, end, escape, open, right }
 import ./route { Route }
 
@@ -116,4 +117,57 @@ test "a number in a long name isn't cut short, in Hindi or with a separator" {
   observed.replace_stop(1, route.Stop { ..observed.stops[1], name: "Noida City, Sector {number}" })
   var desk = open(observed)
   expect not desk.press("").contains(start)
+}
+
+test "a balanced count has a star and its typed figure, as a total does, and the loads follow" {
+  var desk = open(with_balancing(route_of([(50, 0), (30, 18), (20, 27), (0, 45)])))
+  screen = desk.press("")
+  expect screen.contains("1 A 50 0 50 █") and screen.contains("2 B 30 *20 (18) 60 █")
+  expect screen.contains("3 C 20 *30 (27) 50 █")
+  expect screen.contains("4 D 0 *50 (45)\nAll 4 stops 100 *100 (90)\n")
+}
+
+test "balanced boardings are starred too, and so is a count that became 0" {
+  var desk = open(with_balancing(route_of([(10, 3), (20, 0), (7, 30)], [(0, 2, 15)])))
+  screen = desk.press("")
+  expect screen.contains("1 A *15 (10) *0 (3) 15 █") and screen.contains("2 B 20 0 35 █")
+  expect screen.contains("3 C *0 (7) *35 (30)\nAll 3 stops *35 (37) *35 (33)\n")
+}
+
+test "typing edits the typed figure, and the counts are balanced afresh" {
+  var desk = open(with_balancing(route_of([(50, 0), (30, 18), (20, 27), (0, 45)])))
+  screen = desk.press("{end}55\r")
+  expect desk.state.study.route == with_balancing(route_of([(50, 0), (30, 18), (20, 27), (0, 55)]))
+  expect not screen.contains("*") and screen.contains("Balancing is on, and changed nothing.")
+  expect ["2 B 30 18 62 █", "3 C 20 27 55 █", "4 D 0 55\n"].all(row => screen.contains(row))
+  expect desk.press("u").contains("4 D 0 *50 (45)") and desk.highlights() == ["*50 (45)"]
+}
+
+test "while a count would be too large, the typed counts are shown, and that one stands out" {
+  var desk = open(with_balancing(route_of([(route.max_count, 0), (1, 0), (0, 5)])))
+  expect desk.press("").contains("3 C 0 5\n") and not desk.press("").contains("*")
+  runs = desk.frame().runs().flat_map(row => row).filter(run => run.style.color == bad.color)
+  expect runs.filter_map(run => run.text.trim().to_int()) == [5]
+}
+
+fn cell_text(typed: Int, balanced: Int) -> Text {
+  if typed == balanced { "{typed}" } else { "*{balanced} ({typed})" }
+}
+
+test "200 stops of five-digit counts fit 80 columns, each with its own balanced and typed figures" {
+  counts = List.filled_by(200, at => (route.Count(90_000 - at), route.Count(80_000 + 50 * at)))
+  typed = miscounted_route(route_of(counts, [(3, 9, 99_999), (150, 151, 99_999)]), 1, 3)
+  balanced = balancing.balance(typed)
+  var desk = open(with_balancing(typed))
+  for at, stop in typed.stops {
+    (on, off) = (balanced.stops[at].on, balanced.stops[at].off)
+    ending: Text = if at == 199 { "\n" } else { " {balanced.loads()[at]}" }
+    row = "\n{at + 1} {stop.name} {cell_text(stop.on, on)} {cell_text(stop.off, off)}{ending}"
+    screen = desk.press(if at == 0 { "" } else { down })
+    expect screen.contains(row) and not screen.contains("…")
+  }
+
+  riders = balanced.stops.sum(stop => stop.on)
+  (on, off) = (typed.stops.sum(stop => stop.on), typed.stops.sum(stop => stop.off))
+  expect desk.press("").contains("All 200 stops *{riders} ({on}) *{riders} ({off})")
 }

@@ -6,7 +6,8 @@ import ./drawing {
   count_style, figure_style, muted, number_keys, plain, put_left, put_right, put_stop, shorten,
   strong, widest, window,
 }
-import ./route { Journey }
+import ./route { Journey, Side }
+import ./study { Study }
 
 const name_width = 15
 const header_rows = 2
@@ -23,7 +24,8 @@ pub fn handle_keys(edit state: App) {
 }
 
 pub fn draw(edit frame: Frame, state: App) {
-  observed = state.study.route
+  current = state.study
+  observed = current.in_use()
   stops = observed.stops
   if stops.size < 2 {
     return frame.put(0, 0, "Add at least two stops under Counts.", plain)
@@ -38,7 +40,8 @@ pub fn draw(edit frame: Frame, state: App) {
   )
   width = max(digits + 3, 6)
   name_at = widest([stops.size]) + 1
-  on_end = name_at + name_width + digits + 2
+  star_width = if current.route.is_balancing { 1 } else { 0 }
+  on_end = name_at + name_width + star_width + digits + 2
 
   // Nobody rides from the last stop or to the first, so those have no row and no column.
   (top, bottom) = window(stops.size - 1, state.journey.from, frame.rows - header_rows - footer_rows)
@@ -56,7 +59,7 @@ pub fn draw(edit frame: Frame, state: App) {
   for from in top..bottom {
     y = header_rows + from - top
     put_stop(edit frame, y, observed, from, name_width, heading(from == state.journey.from))
-    put_right(edit frame, on_end - 1, y, "{stops[from].on}", count_style(state.study, from, :on))
+    put_count(edit frame, on_end - 1, y, current, from, :on)
   }
 
   for to in left + 1..=right {
@@ -73,7 +76,7 @@ pub fn draw(edit frame: Frame, state: App) {
       draw_cell(edit frame, end, header_rows + from - top, state, Journey { from, to })
     }
 
-    put_right(edit frame, end - 1, off_y, "{stops[to].off}", count_style(state.study, to, :off))
+    put_count(edit frame, end - 1, off_y, current, to, :off)
     put_right(edit frame, end - 1, off_y + 1, "{loads[to - 1]}", plain)
   }
 
@@ -82,6 +85,10 @@ pub fn draw(edit frame: Frame, state: App) {
   if last_y > off_y + 1 {
     put_left(edit frame, 0, last_y, describe_selection(state), plain)
   }
+}
+
+fn put_count(edit frame: Frame, end: Int, y: Int, current: Study, at: Size, side: Side) {
+  put_right(edit frame, end, y, current.count(at, side).text(), count_style(current, at, side))
 }
 
 fn heading(is_selected: Bool) -> Style { Style { bold: is_selected, underline: is_selected } }

@@ -1,4 +1,4 @@
-import ./fixtures { invented_route, route_of }
+import ./fixtures { invented_route, miscounted_route, route_of, with_balancing }
 import ./keyboard { Desk, down, end, left, open, right, up, word_at }
 
 fn open_four_stops(surveys: [(Size, Size, route.Count)] = []) -> Desk {
@@ -72,6 +72,25 @@ fn expected_cell(desk: Desk, from: Size, to: Size) -> Text {
   "~{found.accepted.riders[from][to]}"
 }
 
+// The table's total for a row or a column, which has a star unless it's what was typed.
+fn expected_count(desk: Desk, at: Size, side: Side) -> Text {
+  stop = desk.state.study.route.stops[at]
+  typed = if side is :on { stop.on } else { stop.off }
+  :estimated(found) = desk.state.study.outcome else return "{typed}"
+  riders = found.accepted.riders
+  total = if side is :on { riders[at].sum() } else { riders.sum(row => row[at]) }
+  if desk.state.study.route.is_balancing and total != typed { "*{total}" } else { "{typed}" }
+}
+
+fn expected_load(desk: Desk, to: Size) -> Int {
+  current = desk.state.study
+  if current.route.is_balancing and current.outcome is :estimated(found) {
+    return found.accepted.riders[..to].sum(row => row[to..].sum())
+  }
+
+  current.route.stops[..to].sum(stop => stop.on - stop.off)
+}
+
 // Reads the screen as the planner does, by the stops' numbers along its top and down its side.
 fn expect_true_table(edit desk: Desk) {
   (stops, selected) = (desk.state.study.route.stops, desk.state.journey)
@@ -84,7 +103,8 @@ fn expect_true_table(edit desk: Desk) {
   var origins = List<(Size, Str)>()
   for line in lines[4..off_y] {
     from = (word_at(line, 2).to_int() else panic("a row has no number")) - 1
-    expect word_at(line, 4) == stops[from].name and word_at(line, on_column) == "{stops[from].on}"
+    expect word_at(line, 4) == stops[from].name
+    expect word_at(line, on_column) == expected_count(desk, from, :on)
     origins.push((from, line))
   }
 
@@ -94,8 +114,8 @@ fn expect_true_table(edit desk: Desk) {
     if word_at(numbers, column + 1) != "" { continue }
     to = (word_at(numbers, column).to_int() else continue) - 1
     expect word_at(names, column) == stops[to].name
-    expect word_at(lines[off_y], column) == "{stops[to].off}"
-    expect word_at(lines[off_y + 1], column) == "{stops[..to].sum(stop => stop.on - stop.off)}"
+    expect word_at(lines[off_y], column) == expected_count(desk, to, :off)
+    expect word_at(lines[off_y + 1], column) == "{expected_load(desk, to)}"
     for (from, line) in origins {
       expect word_at(line, column) == expected_cell(desk, from, to)
       if Journey { from, to } == selected { is_selection_shown = true }
@@ -112,11 +132,14 @@ fn expect_true_table(edit desk: Desk) {
   })
 }
 
+type Counts = agreeing | conflicting | balanced
+
 test "wherever the table has scrolled to, every figure is under its own stops" {
   var observed = invented_route(1, 22, 900, 20)
-  has_conflict = each(false, true)
-  if has_conflict {
-    observed.replace_stop(0, route.Stop { ..observed.stops[0], off: 1 })
+  match each(Counts.all) {
+    :agreeing => {}
+    :conflicting => observed.replace_stop(0, route.Stop { ..observed.stops[0], off: 1 })
+    :balanced => observed = with_balancing(miscounted_route(observed, 1, 90))
   }
 
   var desk = open(observed, each((80, 20), (64, 16)))
@@ -137,4 +160,21 @@ test "a survey that's typed after scrolling locks the journey that's shown" {
   _ = desk.press("\t{down.repeat(24)}{right.repeat(6)}0\r")
   expect desk.state.study.route.surveys.keys() == [Journey { from: 24, to: 31 }]
   expect_true_table(edit desk)
+}
+
+test "the table and its loads follow the balanced counts, which are starred" {
+  var desk = open(with_balancing(route_of([(50, 0), (30, 18), (20, 27), (0, 45)])))
+  screen = desk.press("\t")
+  expect screen.contains("1 A 50 ~20 ~15 ~15\n")
+  expect screen.contains("Off *20 *30 *50\nLoad arriving 50 60 50\n")
+
+  locked = desk.press("12\r")
+  expect locked.contains("1 A 50 [12] ") and locked.contains("Off *12 *33 *55\n")
+}
+
+test "a star doesn't run into a long name" {
+  var typed = with_balancing(route_of([(10_000, 0), (0, 5)], [(0, 1, 99_999)]))
+  typed.replace_stop(0, route.Stop { ..typed.stops[0], name: "Anand Vihar ISBT" })
+  var desk = open(typed)
+  expect desk.press("\t").contains("1 Anand Vihar IS… *99999 [99999]")
 }

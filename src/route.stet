@@ -11,6 +11,10 @@ pub data Stop { name: Name, on: Count = 0, off: Count = 0 }
 // Which of a stop's two counts is meant.
 pub type Side = on | off
 
+pub fn Stop.count(self, side: Side) -> Count {
+  if side is :on { @on } else { @off }
+}
+
 // The positions of the stops where a rider gets on and off.
 pub data Journey { from: Size, to: Size }
 

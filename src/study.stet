@@ -1,10 +1,11 @@
 // A route together with what follows from it, so that the two can't get out of step.
 import ./balancing { TooLarge, is_balanced }
+import ./changes { Reading }
 import ./conflict { Conflict }
 import ./estimate { Estimate }
 import ./evidence { is_true }
 import ./journeys { Figure }
-import ./route { Journey, Route }
+import ./route { Journey, Route, Side }
 
 // An Estimate's own route has the counts that its table matches, which may be balanced ones.
 pub type Outcome = estimated(Estimate) | unreconciled(Conflict) | too_large(TooLarge)
@@ -46,6 +47,27 @@ pub fn Study.new(take route: Route) -> Study {
 // The route with the counts that are in use. They're the typed ones while there's no table.
 pub fn Study.in_use(self) -> read Route {
   if @outcome is :estimated(found) { found.accepted.route } else { @route }
+}
+
+pub fn Study.count(self, at: Size, side: Side) -> Reading {
+  require at < @route.stops.size
+
+  // **A count is shown as the table has it,** along with what was typed.
+  claim result.typed == if side is :on { @route.stops[at].on } else { @route.stops[at].off }
+  claim result.in_use == match @outcome {
+    :estimated(found) if side is :on => found.accepted.riders[at].sum()
+    :estimated(found) => found.accepted.riders.sum(row => row[at])
+    else => result.typed
+  }
+
+  Reading { typed: @route.stops[at].count(side), in_use: @in_use().stops[at].count(side) }
+}
+
+pub fn Study.total(self, side: Side) -> Reading {
+  Reading {
+    typed: @route.stops.sum(stop => stop.count(side)),
+    in_use: @in_use().stops.sum(stop => stop.count(side)),
+  }
 }
 
 pub fn Study.conflict(self) -> Conflict? {

@@ -105,7 +105,7 @@ fn numbers_in(screen: Str) -> List<Text> {
       number = ""
     }
 
-    if is_in_number or char is '~' | '[' | '-' { number.push_char(char) }
+    if is_in_number or char is '~' | '[' | '-' | '*' | '(' { number.push_char(char) }
   }
 
   numbers
@@ -280,4 +280,31 @@ test "the split follows the balanced counts" {
   screen = desk.press("\t\t{down}m")
   expect screen.contains("30 of 100 riders would change buses")
   expect screen.contains("Today The whole route 100 60")
+}
+
+test "at no size does a balanced count lose its star, or any of its digits" {
+  typed = route_of([(87654, 345), (76543, 65432), (4567, 56789)], [(0, 2, 98765)])
+  var desk = open(with_balancing(typed), (200, 60))
+  whole = Set.of(numbers_in(desk.press("{down}m{"\t".repeat(each(0..3))}")))
+  for rows in [3, 5, 7, 9, 11, 14, 24] {
+    for columns in 1..=100 {
+      desk.session.resize((columns, rows))
+      expect numbers_in(desk.frame().text()).filter(number => not whole.has(number)) == []
+    }
+  }
+}
+
+test "with five-digit counts and every message of balancing, 80 by 24 leaves nothing out" {
+  counts: List<(Count, Count)> = [(99_999, 10_000), (99_999, 20_000), (99_999, 30_000)]
+  var typed = with_balancing(route_of(counts + counts, [(0, 1, 99_999), (0, 5, 99_999)]))
+  typed.replace_stop(2, route.Stop { ..typed.stops[2], name: "Anand Vihar ISBT Gate" })
+  keys = "{down}{down}m{"\t".repeat(each(0..3))}s"
+  var desk = open(typed), roomy = open(typed, (80, 60))
+  screen = desk.press(keys)
+  expect screen.contains("Large adjustment: check the counts") and screen.contains("Saved the")
+  expect not screen.replace("Anand Vihar IS…", "").replace("Anand V…", "").contains("…")
+
+  // Only the list of places to split has to scroll.
+  missing = roomy.press(keys).lines().filter(line => not screen.contains(line))
+  expect missing.all(line => desk.state.screen is :split and line.bytes[0].is_digit())
 }
