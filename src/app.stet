@@ -313,7 +313,7 @@ pub fn App.save_comparison(edit self, save: fn(Str) -> Text fails io.Error) {
   :estimated(found) =
     @study.outcome else return @refuse("Reconcile the counts before you save a comparison.")
   at = @study.route.split else return @refuse("Mark a split with m before you save a comparison.")
-  name = save(report.comparison_csv(found, at)) catch e {
+  name = save(report.comparison_csv(@study.route, found, at)) catch e {
     return @refuse("The comparison wasn't saved: {e}")
   }
 

@@ -252,7 +252,7 @@ test "whatever fails, a comparison is whole or missing, and is there if the scre
     with scenarios {
   var observed = route_of([(9, 0), (0, 2), (0, 7)])
   observed.mark_split(1)
-  whole = report.comparison_csv(estimate.estimate(observed), 1)
+  whole = report.comparison_csv(observed, estimate.estimate(observed), 1)
   with_route(observed, () => {
     write_file("534/comparison-1.csv", "last week's")
     was_told = simulate(() => {

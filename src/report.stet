@@ -1,9 +1,10 @@
 // A comparison as CSV for a spreadsheet. It has the counts and the surveys that it came from, so it
 // still makes sense after the route has been edited.
 import csv
+import ./changes
 import ./estimate { Estimate }
 import ./journeys { JourneyTable }
-import ./route { Journey }
+import ./route { Journey, Route }
 import ./split { Comparison }
 
 // Excel needs this to read names that aren't in English.
@@ -12,21 +13,32 @@ const byte_order_mark = "\u{feff}"
 const assumption =
   "Today's buses are shared between the halves by peak load. Every link takes the same time."
 
-const rough_warning =
-  "Scaling didn't settle, so the estimates are rough. They still match every count."
+const rough_warning = "Scaling didn't settle, so the estimates are rough."
 
-pub fn comparison_csv(found: Estimate, at: Size) -> Text {
+// `found` is for the `typed` route, whose counts may have been balanced.
+pub fn comparison_csv(typed: Route, found: Estimate, at: Size) -> Text {
   require found.accepted.route.can_split_at(at)
 
   comparison = split.compare(found.accepted, at)
   var sheet = csv.Writer.for_people(',')
   sheet.write_row(["Split at", found.accepted.route.label(at)])
   sheet.write_row(["Assumption", assumption])
-  if not found.has_settled { sheet.write_row(["Warning", rough_warning]) }
+  if typed.is_balancing {
+    changed = changes.between(typed, found.accepted.route)
+    sheet.write_row(["Counts", changed.explain()])
+    if changed.is_large { sheet.write_row(["Warning", changes.large_warning]) }
+  }
+
+  if not found.has_settled {
+    sheet.write_row([
+      "Warning",
+      "{rough_warning} They still match {changes.matched_counts(typed)}.",
+    ])
+  }
 
   sections = [
     summary_rows(found.accepted, comparison),
-    stop_rows(found.accepted),
+    stop_rows(typed, found.accepted.route),
     journey_rows(found.accepted, comparison),
   ]
 
@@ -54,11 +66,17 @@ fn summary_rows(accepted: JourneyTable, comparison: Comparison) -> List<List<Tex
   rows
 }
 
-fn stop_rows(accepted: JourneyTable) -> List<List<Text>> {
+fn stop_rows(typed: Route, in_use: Route) -> List<List<Text>> {
   var rows: List<List<Text>> = [["Stop", "Name", "On", "Off", "Load leaving"]]
-  loads = accepted.route.loads()
-  for at, stop in accepted.route.stops {
-    rows.push(["{at + 1}", stop.name, "{stop.on}", "{stop.off}", "{loads[at]}"])
+  if typed.is_balancing { rows[0].extend(["Balanced on", "Balanced off"]) }
+  loads = in_use.loads()
+  for at, stop in typed.stops {
+    var row: List<Text> = ["{at + 1}", stop.name, "{stop.on}", "{stop.off}", "{loads[at]}"]
+    if typed.is_balancing {
+      row.extend(["{in_use.stops[at].on}", "{in_use.stops[at].off}"])
+    }
+
+    rows.push(row)
   }
 
   rows

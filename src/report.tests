@@ -1,9 +1,10 @@
-import ./fixtures { invented_route, route_of }
-import ./route { Stop }
+import ./fixtures { invented_route, route_of, with_balancing }
+import ./route { Count, Stop }
+import ./study { Study }
 
 test "a comparison has the outcome, the counts and every journey" {
   observed = route_of([(120, 0), (10, 90), (5, 15), (0, 30)], [(0, 3, 20)])
-  expect comparison_csv(estimate.estimate(observed), 1).replace("\r\n", "\n") == """
+  expect comparison_csv(observed, estimate.estimate(observed), 1).replace("\r\n", "\n") == """
     \u{feff}Split at,B (stop 2)
     Assumption,{assumption}
     ,
@@ -32,7 +33,7 @@ test "a comparison has the outcome, the counts and every journey" {
 
 test "a survey of 0 is in the column of surveys, and an estimate of 0 isn't" {
   observed = route_of([(5, 0), (0, 5), (0, 0)], [(0, 2, 0)])
-  sheet = comparison_csv(estimate.estimate(observed), 1)
+  sheet = comparison_csv(observed, estimate.estimate(observed), 1)
   expect sheet.contains("A (stop 1),C (stop 3),0,,") and sheet.contains("B (stop 2),C (stop 3),,0,")
 }
 
@@ -46,7 +47,7 @@ test "a comparison reads back as the counts and the table" (
   at = 1 + Int(choice) % (n - 2)
   observed = invented_route(seed, n, busiest, 40)
   found = estimate.estimate(observed)
-  rows = csv.rows(comparison_csv(found, at), ',')
+  rows = csv.rows(comparison_csv(observed, found, at), ',')
   first_stop = (rows.find_where(row => row[0] == "Stop") else panic("it has no stops")) + 1
   first_journey = (rows.find_where(row => row[0] == "From") else panic("it has no journeys")) + 1
   expect rows.size == first_journey + n * (n - 1) / 2
@@ -78,12 +79,60 @@ test "a comparison reads back as the counts and the table" (
 test "a stop's name can't run as a formula or break a row" {
   var observed = route_of([(1, 0), (0, 1)])
   observed.insert_stop(1, Stop { name: "=1+1, लाल क़िला" })
-  expect comparison_csv(estimate.estimate(observed), 1)
+  expect comparison_csv(observed, estimate.estimate(observed), 1)
     .contains(`"2","'=1+1, लाल क़िला","0","0","1"`)
 }
 
 test "rough estimates come with a warning" {
   big = 999_999_999
-  found = estimate.estimate(route_of([(big, 0), (big - 1, big - 1), (0, big)]))
-  expect comparison_csv(found, 1).contains("the estimates are rough")
+  observed = route_of([(big, 0), (big - 1, big - 1), (0, big)])
+  found = estimate.estimate(observed)
+  expect comparison_csv(observed, found, 1)
+    .contains("the estimates are rough. They still match every count.")
+}
+
+fn balanced_sheet(counts: [(Count, Count)], surveys: [(Size, Size, Count)] = []) -> Text {
+  typed = with_balancing(route_of(counts, surveys))
+  :estimated(found) = Study.new(typed).outcome else panic("no count is too large")
+  csv.rows(comparison_csv(typed, found, 1), ',').map(row => row.join("|")).join("\n")
+}
+
+test "a balanced comparison says so, and has both the typed and the balanced counts" {
+  expect balanced_sheet([(50, 0), (30, 18), (20, 27), (0, 45)]).contains("""
+    Assumption|{assumption}
+    Counts|Balancing is on, and changed the counts by 10 passengers.
+    |
+    Outcome|Who|Riders|Peak load|Buses
+    Today|The whole route|100|60
+    Lose|Within A (stop 1) to B (stop 2)|20|50|12% fewer
+    Gain|Within B (stop 2) to D (stop 4)|50|60|6% more
+    Lose|Must change buses|30
+    |
+    Stop|Name|On|Off|Load leaving|Balanced on|Balanced off
+    1|A|50|0|50|50|0
+    2|B|30|18|60|30|20
+    3|C|20|27|50|20|30
+    4|D|0|45|0|0|50
+    |
+    """)
+
+  expect balanced_sheet([(10, 3), (20, 0), (7, 30)], [(0, 2, 15)])
+    .contains("1|A|10|3|15|15|0\n2|B|20|0|35|20|0\n3|C|7|30|0|0|35\n")
+}
+
+test "the balanced columns are filled even if nothing changed" {
+  sheet = balanced_sheet([(50, 0), (30, 18), (20, 27), (0, 55)])
+  expect sheet.contains("Balancing is on, and changed nothing.")
+  expect sheet.contains("2|B|30|18|62|30|18\n") and not sheet.contains("Warning")
+}
+
+test "a large adjustment comes with a warning" {
+  expect balanced_sheet([(10, 0), (50, 20), (40, 20), (0, 40)])
+    .contains("by 40 passengers.\nWarning|Large adjustment: check the counts\n")
+}
+
+test "rough estimates aren't said to match a count that balancing changed" {
+  big = 999_999_999
+  sheet = balanced_sheet([(big, 1), (big - 1, big - 1), (0, big)])
+  expect sheet.contains("by 1 passenger.") and sheet.contains("still match every balanced count.")
 }
