@@ -59,6 +59,11 @@ pub type App {
   // **Only unlocking or undoing takes a lock away.**
   claim every pub method except [unlock, undo] { keeps_locks(old @study.route, @study.route) }
 
+  // **Balancing stays as the planner set it.**
+  claim every pub method except [toggle_balancing, undo] {
+    @study.route.is_balancing == old @study.route.is_balancing
+  }
+
 // Whether each lock still has its figure, where it was or moved along by a stop that came or went.
 spec fn keeps_locks(before: Route, after: Route) -> Bool {
   n = before.stops.size
@@ -295,6 +300,17 @@ pub fn App.toggle_split(edit self) {
   }
 }
 
+pub fn App.toggle_balancing(edit self) {
+  // **Balancing never changes what was typed or locked.**
+  claim @study.route.stops == old @study.route.stops,
+    @study.route.surveys == old @study.route.surveys,
+    @study.route.split == old @study.route.split
+  claim @study.route.is_balancing != old @study.route.is_balancing
+
+  is_on = not @study.route.is_balancing
+  @change_route((edit changed) => changed.set_balancing(is_on))
+}
+
 // `save` writes the route to its file, and is given the routes that it may write over.
 pub fn App.save_route(edit self, save: fn(Route, [Frozen<Route>]) fails CantSave) {
   current = Frozen.of(@study.route)
@@ -325,7 +341,8 @@ const example: [u8] = embed "example.json"
 pub fn App.load_example(edit self) {
   require @study.route.stops.is_empty()
 
-  loaded = route_file.decode(example) catch _ { panic("the example is a valid route") }
-  @change_route((edit changed) => changed = loaded)
+  var loaded = route_file.decode(example) catch _ { panic("the example is a valid route") }
+  loaded.set_balancing(@study.route.is_balancing)
+  @change_route((edit changed) => changed = copy loaded)
   @notice = :done("The stops are real, but these counts and surveys are made up.")
 }

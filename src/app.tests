@@ -21,13 +21,14 @@ table Step    | keys: Str | down: Int | right: Int {
   rename      | "rZ\r"    | 0         | 0
   delete      | "d"       | 0         | 0
   mark        | "m"       | 0         | 0
+  balance     | "b"       | 0         | 0
   save        | "s"       | 0         | 0
   undo        | "u"       | 0         | 0
 }
 
 // Surveys and the split name their stops by id, so they don't have to be moved as the real ones do.
 data Entry { id: Int, name: Text, on: Int = 0, off: Int = 0 }
-data Sheet { entries: List<Entry>, surveys: Map<(Int, Int), Int>, split: Int? }
+data Sheet { entries: List<Entry>, surveys: Map<(Int, Int), Int>, split: Int?, is_balancing: Bool }
 
 data Model {
   sheet: Sheet,
@@ -40,7 +41,13 @@ data Model {
 }
 
 fn sheet_of(observed: Route, ids: [Int]) -> Sheet {
-  var sheet = Sheet { entries: [], surveys: Map(), split: observed.split.map(at => ids[at]) }
+  var sheet = Sheet {
+    entries: [],
+    surveys: Map(),
+    split: observed.split.map(at => ids[at]),
+    is_balancing: observed.is_balancing,
+  }
+
   for at, Stop { name, on, off } in observed.stops {
     sheet.entries.push(Entry { id: ids[at], name, on, off })
   }
@@ -63,6 +70,7 @@ fn Model.perform(edit self, step: Step) {
   match step {
     :next_screen => @screen = (@screen + 1) % 3
     :undo => if @past.pop() is some(earlier) { @sheet = earlier }
+    :balance => @sheet.is_balancing = not @sheet.is_balancing
     :mark => @mark(if @screen == 1 { @from } else { @row })
     else => if @screen == 0 { @edit_counts(step) } else if @screen == 1 { @edit_surveys(step) }
   }
@@ -172,4 +180,15 @@ test "a stop can't be renamed to nothing" {
   var desk = open(route_of([(7, 0), (0, 7)]))
   expect desk.press("r{backspace} \r").contains("A stop needs a name.")
   expect desk.state.study.route == route_of([(7, 0), (0, 7)])
+}
+
+test "loading the example leaves balancing on" {
+  var desk = open(Route.new())
+  screen = desk.press("be")
+  expect screen.contains("AIIMS") and screen.contains("Balancing is on, and changed nothing.")
+}
+
+test "b is just a letter in a stop's name" {
+  var desk = open(Route.new())
+  expect desk.press("aQutub\r").contains("1 Qutub") and not desk.state.study.route.is_balancing
 }

@@ -2,9 +2,10 @@
 import extra/term_ui as ui
 import ./drawing { strong }
 
-const keys: [(Str, Str); 13] = [
+const keys: [(Str, Str); 14] = [
   ("Tab", "Go to the next screen: Counts, Journeys or Split"),
   ("Arrows", "Move. So do Page Up, Page Down, Home and End"),
+  ("b", "Balance counts that don't quite agree, or stop doing so"),
   ("m", "Mark the split at this row's stop, or clear it"),
   ("s", "Save the split's comparison as a CSV file"),
   ("u", "Undo the last edit"),
@@ -31,6 +32,7 @@ pub fn dialog(edit is_open: Bool) {
     ui.label("")
     ui.label("[n] was surveyed, and ~n is an estimate. A plain n is a count,")
     ui.label("or follows from the counts. Underlined journeys cross the split.")
+    ui.label("*n is a count that balancing changed, and (n) is what you typed.")
     ui.key_help()
     if ui.is_pressed(:escape, help: "close")
         or ui.is_pressed(:char('?'))

@@ -5,7 +5,7 @@ import server/scenarios {
   write_file,
 }
 import ./estimate
-import ./fixtures { route_of }
+import ./fixtures { route_of, with_balancing }
 import ./keyboard { left }
 import ./report
 import ./route { Route }
@@ -281,5 +281,27 @@ test "a comparison that can't be saved is reported" with scenarios {
     fill_disk()
     press(program, "s", "The comparison wasn't saved")
     expect read_file("534/comparison-1.csv") is none
+  })
+}
+
+test "a balanced route is saved as it was typed, and looks the same when it's reopened"
+    with scenarios {
+  (typed, cell, stars) = each(
+    (route_of([(50, 0), (30, 18), (20, 27), (0, 45)]), "*20 (18)", 4),
+    (route_of([(10, 0), (0, 3), (0, 3), (0, 3)]), "*4 (3)", 2),
+  )
+
+  with_route(typed, () => {
+    first = start()
+    press(first, "b", "Balancing is on")
+    balanced = screen(first)
+    expect balanced.contains(cell) and balanced.count("*") == stars  // The total has one too.
+    first.type_text("q")
+    expect first.wait_for_exit(1s) == 0 and saved_route() == with_balancing(typed)
+
+    second = start()
+    expect screen(second) == balanced
+    press(second, "b", "Can't be reconciled")
+    expect saved_route() == typed
   })
 }

@@ -63,6 +63,7 @@ fn handle_keys(edit state: App, save_report: fn(Str) -> Text fails io.Error) {
     :split => {}
   }
 
+  if ui.is_pressed(:char('b')) { state.toggle_balancing() }
   if ui.is_pressed(:char('m'), help: "split") { state.toggle_split() }
   if ui.is_pressed(:char('s'), help: "save") { state.save_comparison(save_report) }
 
@@ -120,8 +121,11 @@ fn balancing_line(current: Study, columns: Size) {
 fn status_line(current: Study, columns: Size) {
   if current.route.stops.is_empty() { return }
   match current.outcome {
-    :unreconciled(reason) =>
-      paragraph("Can't be reconciled. {reason.explain(current.route)}", columns, bad)
+    :unreconciled(reason) => paragraph(
+      "Can't be reconciled. {reason.explain(current.route)} Press b to balance.",
+      columns,
+      bad,
+    )
     :too_large(_) =>
       paragraph("No count can be above {max_count}, so there are no estimates.", columns, bad)
     :estimated(found) => {

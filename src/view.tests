@@ -20,6 +20,7 @@ table Action  | keys: Str {
   rename      | "rZ\r"
   delete      | "d"
   mark        | "m"
+  balance     | "b"
   save        | "s"
   undo        | "u"
 }
@@ -307,4 +308,38 @@ test "with five-digit counts and every message of balancing, 80 by 24 leaves not
   // Only the list of places to split has to scroll.
   missing = roomy.press(keys).lines().filter(line => not screen.contains(line))
   expect missing.all(line => desk.state.screen is :split and line.bytes[0].is_digit())
+}
+
+test "a conflict mentions b, which balances the counts on any screen, and can be undone" {
+  var desk = open(route_of([(50, 0), (30, 18), (20, 27), (0, 45)]))
+  conflict = desk.press("\t".repeat(each(0..3)))
+  expect conflict.contains("In all, 100 got on but 90 got off. Press b to balance.")
+  expect not conflict.contains("Balancing") and not conflict.contains("*")
+
+  balanced = desk.press("b")
+  expect balanced.contains("by 10 passengers") and not balanced.contains("Can't be reconciled")
+  expect desk.press("b") == conflict and desk.press("u").contains("Undid")
+  expect desk.press(escape) == balanced
+}
+
+test "whatever is typed with balancing on, there's a table, and the screen says so" (
+  seed: u64,
+  size: u8,
+  actions: List<Action>,
+) {
+  var desk = open(with_balancing(invented_route(seed, size % 6, 6, 25)))
+  for action in actions.first_items(30) {
+    screen = desk.press(action.keys + escape)
+    is_on = desk.state.study.route.is_balancing
+    expect screen.contains("Balancing is on") == is_on
+    expect if is_on { desk.state.study.outcome is :estimated(_) } else { not screen.contains("*") }
+  }
+}
+
+test "the help explains b and the star, and all of it fits 80 by 24" {
+  var desk = open(Route.new())
+  screen = desk.press("?")
+  expect screen.contains("b Balance counts") and screen.contains("*n is a count that balancing")
+  expect screen.contains("Go to the next screen") and screen.contains("close")
+  expect not screen.contains("…")
 }
