@@ -39,11 +39,20 @@ pub spec fn is_balanced(balanced: Route, typed: Route) -> Bool {
 pub fn balance(typed: Route) -> Route {
   // **Balancing changes nothing but counts,** and boardings only where it has to.
   claim if succeeds { is_balanced(result, typed) }
+  claim if fails count {
+    count.stop < typed.stops.size
+      and (count.side is :off or balanced_on(typed, count.stop) > max_count)
+  }
 
   n = typed.stops.size
   var balanced = copy typed, surveyed_exits = List<Int>()
   var others = Remainder { on: [], off: [], journeys: [] }
   for at, stop in typed.stops {
+    invariant every done in 0..at {
+      balanced.stops[done].name == typed.stops[done].name
+        and balanced.stops[done].on == balanced_on(typed, done)
+    }
+
     (surveyed_on, surveyed_off) = surveyed_at(typed, at)
     onward = unlocked_from(typed, at)
     other_on = if onward.is_empty() { 0 } else { max(stop.on - surveyed_on, 0) }
@@ -57,6 +66,8 @@ pub fn balance(typed: Route) -> Route {
 
   shares = sharing.share_exits(others, surveyed_exits.map(surveyed => max_count - surveyed))
   for at in 0..n {
+    invariant is_balanced(balanced, typed)
+
     off = Count.of(surveyed_exits[at] + shares[at]) else fail TooLarge { stop: at, side: :off }
     balanced.replace_stop(at, Stop { ..balanced.stops[at], off })
   }
@@ -65,6 +76,8 @@ pub fn balance(typed: Route) -> Route {
 }
 
 fn unlocked_from(typed: Route, from: Size) -> List<Journey> {
+  claim result.is_empty() == every to in from + 1..typed.stops.size { is_locked(typed, from, to) }
+
   var unlocked = List<Journey>()
   for to in from + 1..typed.stops.size {
     journey = Journey { from, to }
