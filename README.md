@@ -16,33 +16,39 @@ For a tour, press `e` to load an example, and Tab to see its journeys. Press Tab
 
 `[131]` was surveyed, and `~75` is an estimate. A plain number is a count, or follows from the counts alone, as the loads and the number who change buses do.
 
+Real counts seldom agree exactly. Press `b` to balance them: the boardings mostly stand, and the exits are scaled to match, as evenly as any table allows. A count that this changed reads `*20`, and Counts shows what you typed beside it, as `*20 (18)`. Your own figures are kept, and `b` again brings them back. NOTES.md has the exact rules.
+
 | Screen | Keys |
 |-|-|
-| Any | Tab goes to the next screen, and the arrows move. `m` marks or clears the split, `s` saves its comparison, `u` undoes, `?` lists the keys and `q` quits |
+| Any | Tab goes to the next screen, and the arrows move. `b` turns balancing on or off, `m` marks or clears the split, `s` saves its comparison, `u` undoes, `?` lists the keys and `q` quits |
 | Counts | Type a count and press Enter. `a` adds a stop, `i` inserts one, `r` renames and `d` deletes |
 | Journeys | Type a surveyed total and press Enter to lock it. `d` unlocks it |
 | Split | Shows what a split at each stop would do, and the details for the one that's marked |
 
 ## How it works
 1. A maximum flow decides whether any table fits the counts and the locks. If none does, the screen says which numbers disagree (src/reconcile.stet).
+   With balancing on, the counts are changed instead (src/balancing.stet). One ratio is tried for all the exits. If some riders can't be placed, their exits and the rest are tried again as two groups (src/sharing.stet, src/placing.stet).
 2. The unlocked journeys start out equal, and rows and columns are scaled in turn until they match the counts (src/scaling.stet).
 3. Each fraction is rounded up or down so that every count still matches (src/rounding.stet), and the table is checked (src/journeys.stet).
 4. At a split, riders who pass through the stop have to change buses. Today's buses are shared between the halves by their peak loads, so riders within the busier half wait less, and those within the quieter half wait longer. This assumes that every link takes the same time (src/split.stet).
 
-The observations are in src/route.stet, the interface's state in src/app.stet, its screens in src/view.stet and src/*_screen.stet, and the files in src/folder.stet. A table for 200 stops takes from 0.05 s to about a second, the longest when most journeys are short, and one for 1,000 about 4 s.
+The observations are in src/route.stet, the interface's state in src/app.stet, its screens in src/view.stet and src/*_screen.stet, and the files in src/folder.stet. A table for 200 stops takes from 0.05 s to about a second, the longest when most journeys are short, and one for 1,000 from about 3 s to 25 s. Balancing the counts first adds about 0.02 s for 200 stops.
 
 ## What's proved, and what isn't
 The proofs are about calls that return. None says that the program can't panic.
 
 **Checked each time, by a check that's proved right.** If either failed the program would panic, and not show a wrong answer.
-- In every table, nobody gets off before boarding or where they boarded, every stop's counts are matched in whole passengers, and every locked cell has its surveyed figure.
+- In every table, nobody gets off before boarding or where they boarded, every stop's counts are matched in whole passengers (the balanced ones, with balancing on), and every locked cell has its surveyed figure.
 - When riders are reported to have too few exits within reach, they do outnumber those exits' room.
 
 **Proved, and where each proof stops:**
 
 | Proved | Only tested |
 |-|-|
-| The screens are given either a table for the counts and locks as they are now, or a conflict whose numbers are true and which no table could fit (src/evidence.stet) | That working this out never panics, so that a table is found whenever one exists. Small routes are compared with a full search. Also the words of each report, and which counts it turns red |
+| With balancing off, the screens are given either a table for the counts and locks as they are now, or a conflict whose numbers are true and which no table could fit (src/evidence.stet) | That working this out never panics, so that a table is found whenever one exists. Small routes are compared with a full search. Also the words of each report, and which counts it turns red |
+| With balancing on, counts that some table fits stay as they are. Otherwise the screens are given a table with the same stops, locks and split, and with boardings that follow their rule, or are told that a count would be too large. If that's a boarding count, it would be | That the exits are shared and rounded by their rules, that exits which are called too large are so, and that a table fits the balanced counts, without which the program would panic. Shares are compared with exact fractions, on small routes with locks and on 200 stops without. Also that the answer is the same after reopening |
+| Turning balancing on or off leaves the typed counts, the locks and the split alone, and only that or undoing changes the setting | That it's saved and read back, and is off in old folders |
+| A stop's count is shown as the table's total for it, after `*` just when that isn't what was typed. The change that's reported is the sum of all the differences, and is large just when it's over a tenth of the typed boardings | The totals, the typed figure beside a count, the words of the messages, and putting all these on each screen and in the comparison |
 | A lock can't be overwritten, and only unlocking or undoing takes one away. Inserting or deleting a stop keeps every lock between the same two stops, adds none, and leaves the other stops alone. The stop that's deleted is the selected one | That a new stop goes beside the selected one |
 | Renaming a stop or typing a count changes just that name or count. Locking and unlocking change just the selected journey's lock. Marking a split puts the mark at the selected stop unless that's an end, or clears it if it's there already, and leaves the counts and locks alone | Which key does what, reading a typed number, and moving the selection. The route is compared with a plain model after every key |
 | Every edit is noted as due to be saved, and can be undone. Undo takes back just the last one. A save only counts once writing the file has succeeded | That a save is then tried, and the file reads back the same, or the planner is told. That's tried with a full disk, signals and simulated faults |
