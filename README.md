@@ -32,7 +32,7 @@ Real counts seldom agree exactly. Press `b` to balance them: the boardings mostl
 3. Each fraction is rounded up or down so that every count still matches (src/rounding.stet), and the table is checked (src/journeys.stet).
 4. At a split, riders who pass through the stop have to change buses. Today's buses are shared between the halves by their peak loads, so riders within the busier half wait less, and those within the quieter half wait longer. This assumes that every link takes the same time (src/split.stet).
 
-The observations are in src/route.stet, the interface's state in src/app.stet, its screens in src/view.stet and src/*_screen.stet, and the files in src/folder.stet. A table for 200 stops takes from 0.05 s to about a second, the longest when most journeys are short, and one for 1,000 from about 3 s to 25 s. Balancing the counts first adds about 0.02 s for 200 stops.
+The observations are in src/route.stet, the interface's state in src/app.stet, its screens in src/view.stet and src/*_screen.stet, and the files in src/folder.stet. A table for 200 stops takes from 0.05 s to about a second, the longest when most journeys are short, and one for 1,000 from about 3 s to 16 s. Balancing the counts of 200 stops first adds a few hundredths of a second.
 
 ## What's proved, and what isn't
 The proofs are about calls that return. None says that the program can't panic.
