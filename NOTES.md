@@ -1,7 +1,7 @@
 # Notes
 
 ## Open questions
-None.
+1. Should a paste be able to remove a lock? The ticket says that stops which the sheet leaves out go, and that the sheet sets the order, but rule 3 says that a lock stays until it's unlocked. For now rule 3 wins: a paste is refused if it leaves out a stop with a locked journey, or puts such a journey's stops the other way round.
 
 ## Rules that must always hold
 1. Nobody gets off before boarding, or at the stop where they boarded.
@@ -12,6 +12,8 @@ None.
 6. A split counts every rider once, and those who change buses are just those who ride through the split stop.
 7. What I've entered or saved is never lost without my being told.
 8. Balancing never changes what I typed or locked, and I can always tell a changed count from a typed one, even without color.
+9. A paste is taken whole or not at all, and one `u` takes it back.
+10. Once a paste is taken, the stops and their typed counts are exactly the sheet's, in its order.
 
 ## Other rules
 - A folder holds one direction of one route, with at most one split. The split is at a stop other than the first or last, and both halves serve that stop.
@@ -44,3 +46,12 @@ None.
 - Every screen says that balancing is on, and by how many passengers the counts changed: the sum of all differences, up or down. If that's more than a tenth of the typed boardings, it adds "Large adjustment: check the counts". The table is only said to match the balanced counts. All of this fits 80 by 24 with five-digit counts.
 - A comparison saved with balancing on says the same near its top. Its list of stops keeps On and Off as typed, and ends with "Balanced on" and "Balanced off", which are plain numbers for every stop.
 - Balancing 200 stops adds a second at most.
+
+### Pasting
+- A paste on Counts, with no prompt or help open, replaces the route's stops, wherever the selection was. It's one edit, and selects the first stop's On. Its counts are typed counts, and balancing stays as it was.
+- Each line is a name, On and Off, separated by tabs, and ends in LF, CR or CR LF. Lines of nothing but spaces and tabs are skipped, and so are spaces around a cell, including no-break ones. Names and counts follow the rules for typed ones, but an empty count is 0. Quotes mean nothing special.
+- A line whose name is on the route, spelled exactly alike, is that same stop. Where a name repeats, its first line is its first stop, and so on. Any other line is a new stop, and stops that the sheet leaves out go.
+- Locks and the split's mark follow their stops. The mark is cleared if its stop goes or becomes an end.
+- A paste is refused if a line hasn't just three cells, or has a bad name or count. The screen gives the first such line's number, counting skipped lines, and what's wrong with it. A paste with no stops is refused too.
+- A sheet with no bad line is still refused if it leaves out a stop with a locked journey, or puts such a journey's stops the other way round. The screen names one such journey, to be unlocked first.
+- A refused paste adds nothing to undo. One that's taken always does, even if it matches the route, so that the `u` which it offers never takes back an earlier edit.
