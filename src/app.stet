@@ -3,7 +3,7 @@ import io
 import unicode
 import ./folder { CantSave }
 import ./report
-import ./route { Count, Journey, Name, Refusal, Route, Side, Stop, max_count }
+import ./route { Count, Journey, Name, Refusal, Route, Side, Stop, max_count, parse_count }
 import ./route_file
 import ./study { Study }
 
@@ -132,8 +132,6 @@ pub fn App.submit(edit self) {
 
 const needs_name = "A stop needs a name."
 const needs_count: Text = "Type a whole number of passengers, from 0 to {max_count}."
-
-fn parse_count(text: Str) -> Count? { Count.of(try text.parse_digits(10)) }
 
 fn App.refuse(edit self, reason: Str) { @notice = :refused(reason) }
 

@@ -4,6 +4,8 @@
 pub const max_count = 999_999_999
 pub type Count = Int where 0 <= it <= max_count
 
+pub fn parse_count(text: Str) -> Count? { Count.of(try text.parse_digits(10)) }
+
 pub type Name = Text where not it.is_blank(), "can't be blank"
 
 pub data Stop { name: Name, on: Count = 0, off: Count = 0 }
