@@ -176,6 +176,55 @@ pub fn Route.remove_stop(edit self, at: Size) {
   @split = if marked != at and 0 < moved < @stops.size - 1 { moved } else { none }
 }
 
+// A locked journey that a new list of stops has no place for. Its positions are in the old list.
+pub type LostLock = left_out(journey: Journey, stop: Size) | reversed(journey: Journey)
+
+pub fn LostLock.explain(self, observed: Route) -> Text {
+  (journey, problem): (Journey, Text) = match self {
+    :left_out(locked, stop) => (locked, "leaves out {observed.label(stop)}")
+    :reversed(locked) => (locked, "has those stops the other way round")
+  }
+
+  "the journey from {observed.label(journey.from)} to {observed.label(journey.to)} is locked, "
+    + "and the sheet {problem}. Unlock it first."
+}
+
+// Locks and the split's mark go with their stops, which are known by their names.
+pub fn Route.replace_stops(edit self, take stops: List<Stop>) {
+  places = List.filled_by(@stops.size, at => find_same_stop(@stops, at, stops))
+  var surveys = Map<Journey, Count>()
+  for journey, riders in @surveys {
+    from = places[journey.from] else fail LostLock.left_out(journey, journey.from)
+    to = places[journey.to] else fail LostLock.left_out(journey, journey.to)
+    if to <= from { fail LostLock.reversed(journey) }
+    surveys[Journey { from, to }] = riders
+  }
+
+  // The mark goes if its stop does, or if that's now an end of the route.
+  @split = if @split is some(marked) and places[marked] is some(at) and 0 < at < stops.size - 1 {
+    at
+  } else {
+    none
+  }
+
+  @stops = stops
+  @surveys = surveys
+}
+
+// Returns where the stop at `at` is in another list. The second stop of a name is the second of
+// that name there, and so on.
+fn find_same_stop(before: [Stop], at: Size, after: [Stop]) -> Size? {
+  name = before[at].name
+  var earlier = before[..at].count(stop => stop.name == name)
+  for place, stop in after {
+    if stop.name != name { continue }
+    if earlier == 0 { return place }
+    earlier -= 1
+  }
+
+  none
+}
+
 pub fn Journey.after_insertion(self, at: Size) -> Journey {
   Journey {
     from: if @from >= at { @from + 1 } else { @from },

@@ -50,3 +50,50 @@ test "the split keeps to its stop, until that's deleted or becomes an end" {
   current.remove_stop(each(2, 3))
   expect current.split is none
 }
+
+// Each letter is a stop's name.
+fn stops_named(letters: Str) -> List<Stop> {
+  letters.char_list().map(letter => Stop { name: "{letter}", on: 1, off: 2 })
+}
+
+test "surveys and the split keep to their stops in a new list" {
+  var current = route_of(List.filled(5, (0, 0)), [(0, 1, 4), (1, 3, 0)])
+  current.mark_split(1)
+  letters = each("ABCDE", "ABD", "XAYBZD", "ECABD")
+  current.replace_stops(stops_named(letters))
+  expect current.stops == stops_named(letters) and named_surveys(current) == ["AB 4", "BD 0"]
+  expect current.split == letters.find('B')
+}
+
+test "a new list clears the split if it leaves that stop out, or has it at an end" {
+  var current = route_of(List.filled(3, (0, 0)))
+  current.mark_split(1)
+  current.replace_stops(stops_named(each("AXC", "AbC", "BAC", "ACB", "B", "BBC")))
+  expect current.split is none
+}
+
+test "stops that share a name are matched in order" {
+  var current = Route.new()
+  current.replace_stops(stops_named("ABABA"))
+  current.lock(Journey { from: 0, to: 2 }, 1)
+  current.lock(Journey { from: 2, to: 3 }, 2)
+  current.mark_split(3)
+  current.replace_stops(stops_named("BAXAABB"))
+  expect current.split == 5
+    and current.surveys == Map.of_pairs([
+      (Journey { from: 1, to: 3 }, Count(1)),
+      (Journey { from: 3, to: 5 }, Count(2)),
+    ])
+
+  expect current.replace_stops(stops_named("BAAA")) fails :left_out(_, 5)
+}
+
+test "a new list that has no place for a lock changes nothing" {
+  var current = route_of(List.filled(4, (0, 0)), [(0, 1, 4), (1, 3, 0)])
+  current.mark_split(2)
+  before = current
+  expect current.replace_stops(stops_named("BCD")) fails :left_out(Journey { from: 0, to: 1 }, 0)
+  expect current.replace_stops(stops_named("ABCd")) fails :left_out(Journey { from: 1, to: 3 }, 3)
+  expect current.replace_stops(stops_named("ADCB")) fails :reversed(Journey { from: 1, to: 3 })
+  expect current == before
+}
