@@ -5,6 +5,7 @@ import ./folder { CantSave }
 import ./report
 import ./route { Count, Journey, Name, Refusal, Route, Side, Stop, max_count, parse_count }
 import ./route_file
+import ./sheet
 import ./study { Study }
 
 pub table Screen | title: Str {
@@ -135,11 +136,15 @@ const needs_count: Text = "Type a whole number of passengers, from 0 to {max_cou
 
 fn App.refuse(edit self, reason: Str) { @notice = :refused(reason) }
 
-// Every edit goes through here, so that it can be undone. One that fails changes nothing.
+// An edit that fails changes nothing, and one that makes no difference leaves nothing to undo.
 fn App.change_route<E>(edit self, change: fn(edit Route) fails E) {
   var changed = @study.route
   change(edit changed)
-  if changed == @study.route { return }
+  if changed != @study.route { @record_edit(changed) }
+}
+
+// Every edit goes through here, so that it can be undone.
+fn App.record_edit(edit self, take changed: Route) {
   @history.push(Frozen.of(@study.route))
   @adopt(changed)
 }
@@ -234,6 +239,22 @@ pub fn App.remove_stop(edit self) {
   }
 
   @notice = :done("Deleted {name}. Press u to undo.")
+}
+
+// Makes the stops of a pasted sheet the route's.
+pub fn App.paste(edit self, text: Str) {
+  stops = sheet.parse(text) catch e { return @refuse("Nothing was pasted: {e.explain()}") }
+  var changed = @study.route
+  changed.replace_stops(stops) catch lock {
+    return @refuse("Nothing was pasted: {lock.explain(@study.route)}")
+  }
+
+  // Even a sheet that matches the route is recorded, or the undo that's offered would take back an
+  // earlier edit.
+  @record_edit(changed)
+  (@row, @side) = (0, :on)
+  pasted = @study.route.stops.size.with_noun("stop", "stops")
+  @notice = :done("Pasted {pasted}. Press u to undo.")
 }
 
 // Says at once if the journey is locked, and not after the figure has been typed.

@@ -21,6 +21,12 @@ const welcome = """
   """
 
 pub fn handle_keys(edit state: App) {
+  ui.on_event(event => {
+    :paste(text) = event else return false
+    state.paste(text)
+    true
+  })
+
   stop_count = state.study.route.stops.size
   if ui.is_pressed(:char('a'), help: "add") { state.ask(:new_stop(min(state.row + 1, stop_count))) }
 

@@ -1,0 +1,147 @@
+// Pastes sheets at the interface. In these, → stands for a tab and " / " for the end of a line.
+import ./keyboard { Desk, down, end, escape, open, paste, right }
+import ./route { Route }
+
+const four_stops = "Ashram→50→0 / AIIMS→30→20 / Saket→20→30 / Mehrauli→0→50"
+const three_stops = "Ashram→40→0 / Saket→20→10 / Mehrauli→0→50"
+
+fn sheet(lines: Str, ending: Str = "\n") -> Text {
+  paste(lines.replace(" / ", ending).replace("→", "\t"))
+}
+
+fn desk_with(lines: Str) -> Desk {
+  var desk = open(Route.new())
+  _ = desk.press(sheet(lines))
+  desk
+}
+
+fn typed(desk: Desk) -> Text {
+  desk.state.study.route.stops.map(stop => "{stop.name}→{stop.on}→{stop.off}").join(" / ")
+}
+
+test "a sheet is pasted into an empty route, and one u empties it again" {
+  var desk = open(Route.new())
+  expect desk.press(sheet(four_stops)).contains("\nPasted 4 stops. Press u to undo.\n")
+  expect typed(desk) == four_stops and desk.state.study.route.loads() == [50, 60, 50, 0]
+  expect desk.press("\t").contains("1 Ashram 50 ~20 ~15 ~15\n")
+  _ = desk.press("u")
+  expect desk.state.study.route == Route.new()
+}
+
+test "a sheet gives the same route whatever its line ends, blank lines, spaces and empty zeros" {
+  lines = each(
+    four_stops,
+    "Ashram→50→0 / AIIMS→30→20 /  / →→ / Saket→20→30 / Mehrauli→0→50 / ",
+    "Ashram→50→ /  AIIMS → 30 →20 / Saket→20→30 / Mehrauli→→50",
+  )
+
+  var desk = open(Route.new())
+  expect desk.press(sheet(lines, each("\n", "\r", "\r\n"))).contains("Pasted 4 stops.")
+  expect typed(desk) == four_stops
+}
+
+test "a paste selects the first stop's On, wherever the selection was" {
+  var desk = desk_with(four_stops)
+  expect desk.press(end + sheet(three_stops)).contains("Pasted 3 stops.")
+  expect typed(desk) == three_stops and desk.highlights() == ["40"]
+  expect desk.press(sheet("Depot→1→2")).contains("Pasted 1 stop. Press u to undo.")
+}
+
+test "a lock and the split follow their stops past a new one" {
+  var desk = desk_with(four_stops)
+  _ = desk.press("{down}m\t{right}12\r\t\t")
+  screen =
+    desk.press(sheet("Ashram→50→0 / Moolchand→10→0 / AIIMS→30→20 / Saket→20→30 / Mehrauli→0→60"))
+
+  expect desk.state.study.route.loads() == [50, 60, 70, 60, 0]
+  expect screen.contains("Split at AIIMS (stop 3): 40 of 110 riders would change buses.")
+  expect desk.press("\t").contains("1 Ashram 50 ~0 ~17 [12] ~21\n")
+}
+
+test "the split goes with its stop, and one u brings both back" {
+  var desk = desk_with(four_stops)
+  _ = desk.press("{down}m")
+  before = desk.state.study.route
+  expect not desk.press(sheet(three_stops)).contains("Split at") and typed(desk) == three_stops
+  expect desk.press("\t").contains("1 Ashram 40 ~10 ~30\n")
+  expect desk.press("u").contains("Split at AIIMS (stop 2)") and desk.state.study.route == before
+}
+
+test "pasted counts needn't agree, and balancing stays as it was" {
+  lines = "Ashram→50→0 / AIIMS→30→18 / Saket→20→27 / Mehrauli→0→45"
+  var plain = desk_with(four_stops), balanced = desk_with(four_stops)
+  expect plain.press(sheet(lines)).contains("100 got on but 90 got off")
+  screen = balanced.press("b" + sheet(lines))
+  rows = ["1 Ashram 50 0 ", "2 AIIMS 30 *20 (18)", "3 Saket 20 *30 (27)", "4 Mehrauli 0 *50 (45)"]
+  expect screen.contains("Balancing is on") and rows.all(row => screen.contains(row))
+  expect typed(plain) == lines and typed(balanced) == lines
+}
+
+test "on a ring route, a lock stays with the second stop of a name" {
+  var desk = desk_with("ISBT→10→0 / Red Fort→5→4 / ISBT→0→11")
+  _ = desk.press("\t{down}5\r\t\t")
+  screen = desk.press(sheet("ISBT→20→0 / Red Fort→5→8 / Delhi Gate→0→7 / ISBT→0→10") + "\t")
+  expect screen.contains("1 ISBT 20 ~8 ~7 ~5\n2 Red Fort 5 ~0 [5]\n")
+}
+
+test "a bad sheet is refused with its reason, and adds nothing to undo" {
+  (lines, reason) = each(
+    ("Stop→On→Off / Ashram→50→0", "line 1 has a bad count under On."),
+    ("Ashram→50→0 /  / AIIMS→1,200→20", "line 3 has a bad count under On."),
+    ("Ashram→50→-1", "line 1 has a bad count under Off."),
+    ("Ashram→50→0 / AIIMS→30", "line 2 has too few cells."),
+    ("1→Ashram→50→0", "line 1 has too many cells."),
+    ("→5→0", "line 1 has no name"),
+    (" /  / ", "the sheet has no stops."),
+    ("", "the sheet has no stops."),
+  )
+
+  var desk = desk_with(four_stops)
+  expect desk.press(end + sheet(lines)).contains("Nothing was pasted: {reason}")
+  expect typed(desk) == four_stops and desk.state.row == 3 and desk.state.side is :off
+  expect desk.press("u").contains("Undid") and desk.state.study.route == Route.new()
+}
+
+test "a sheet that would lose a lock is refused, until that's unlocked" {
+  (lines, reason) = each(
+    (three_stops, "leaves out AIIMS (stop 2)"),
+    ("Ashram→5→0 / Aiims→0→5", "leaves out AIIMS (stop 2)"),
+    ("AIIMS→5→0 / Saket→0→5", "leaves out Ashram (stop 1)"),
+    ("AIIMS→5→0 / Ashram→0→5", "has those stops the other way round"),
+  )
+
+  var desk = desk_with(four_stops)
+  _ = desk.press("\t20\r\t\t")
+  before = desk.state.study.route
+  expect desk.press(sheet(lines))
+    .replace("\n", " ")
+    .contains(
+      "Nothing was pasted: the journey from Ashram (stop 1) to AIIMS (stop 2) is locked, "
+        + "and the sheet {reason}. Unlock it first."
+    )
+  expect desk.state.study.route == before
+  expect desk.press("\td\t\t" + sheet(lines)).contains("Pasted") and typed(desk) == lines
+}
+
+test "after a sheet that matches the route, u doesn't take back an earlier edit" {
+  var desk = desk_with(four_stops)
+  _ = desk.press("\t20\r\t\t")
+  before = desk.state.study.route
+  expect desk.press(sheet(four_stops)).contains("Pasted 4 stops. Press u to undo.")
+  expect desk.press("u").contains("Undid") and desk.state.study.route == before
+}
+
+test "a paste into a prompt is just its answer" {
+  var desk = desk_with(four_stops)
+  expect not desk.press("\r{paste("55")}\r").contains("asted")
+  expect typed(desk) == four_stops.replace("Ashram→50", "Ashram→55")
+  _ = desk.press("u{each("a", "r", "\r")}{sheet(three_stops)}{escape}")
+  expect typed(desk) == four_stops
+}
+
+test "a paste over the help, on Journeys or on Split does nothing" {
+  var desk = desk_with(four_stops), unpasted = desk_with(four_stops)
+  keys = each("?", "\t", "\t\t")
+  expect desk.press(keys + sheet(each(three_stops, "55"))) == unpasted.press(keys)
+  expect typed(desk) == four_stops
+}
