@@ -18,6 +18,7 @@ const welcome = """
   bus calls at them, and this will estimate who went where.
 
   Press a to add the route's first stop, or e to try an example.
+  Or paste three columns from a spreadsheet: each stop's name, On and Off.
   """
 
 pub fn handle_keys(edit state: App) {

@@ -2,7 +2,7 @@
 import extra/term_ui as ui
 import ./drawing { strong }
 
-const keys: [(Str, Str); 14] = [
+const keys: [(Str, Str); 15] = [
   ("Tab", "Go to the next screen: Counts, Journeys or Split"),
   ("Arrows", "Move. So do Page Up, Page Down, Home and End"),
   ("b", "Balance counts that don't quite agree, or stop doing so"),
@@ -14,6 +14,7 @@ const keys: [(Str, Str); 14] = [
   ("0-9", "Type the selected count, and press Enter"),
   ("a  i", "Add a stop after this one, or insert one before it"),
   ("r  d", "Rename or delete this stop"),
+  ("Paste", "Replace the stops with a spreadsheet's name, On and Off"),
   ("Journeys", ""),
   ("0-9", "Type a surveyed total, and press Enter to lock it"),
   ("d", "Unlock it, so that it's estimated again"),

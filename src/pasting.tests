@@ -145,3 +145,15 @@ test "a paste over the help, on Journeys or on Split does nothing" {
   expect desk.press(keys + sheet(each(three_stops, "55"))) == unpasted.press(keys)
   expect typed(desk) == four_stops
 }
+
+test "the welcome and the help mention pasting, and fit 80 by 24" {
+  var desk = open(Route.new())
+  welcome = desk.press(each("", "b") + each("", sheet("Stop→On→Off")))
+  expect welcome.contains(
+    "Or paste three columns from a spreadsheet: each stop's name, On and Off."
+  )
+  help = desk.press("?")
+  expect help.contains("Paste Replace the stops with a spreadsheet's name, On and Off")
+  expect help.contains("Go to the next screen") and help.contains("close")
+  expect not welcome.contains("…") and not help.contains("…")
+}
