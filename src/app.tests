@@ -1,6 +1,8 @@
 // Types at the interface, and compares the route after each key with a plain model of it.
 import ./fixtures { invented_route, route_of }
-import ./keyboard { backspace, down, end, escape, home, left, open, page_down, page_up, right, up }
+import ./keyboard {
+  backspace, down, end, escape, home, left, open, page_down, page_up, paste, right, up,
+}
 
 // Each of these is followed by Esc, so that it leaves no prompt open.
 table Step    | keys: Str | down: Int | right: Int {
@@ -144,13 +146,51 @@ fn Model.edit_surveys(edit self, step: Step) {
   }
 }
 
-test "each key changes just what it should" (seed: u64, size: u8, steps: List<Step>) {
-  original = invented_route(seed, size % 14, 20, 10)
+// A line of a pasted sheet. The names are few, so that they often repeat or are on the route.
+type Letter = Int where 0 <= it < 5
+data Line { letter: Letter, on: u8, off: u8 }
+
+fn Line.name(self) -> Text { ["A", "B", "C", "X", "Y"][@letter] }
+
+fn Model.paste(edit self, lines: [Line]) {
+  if @screen != 0 or lines.is_empty() { return }
+  var pasted = Sheet { ..@sheet, entries: [] }, unmatched = copy @sheet.entries
+  for at, line in lines {
+    id = match unmatched.find_where(entry => entry.name == line.name()) {
+      some(first) => unmatched.remove(first).id
+      none => (@sheet.ids().max() else 0) + 1 + at
+    }
+
+    pasted.entries.push(Entry { id, name: line.name(), on: line.on, off: line.off })
+  }
+
+  for (from, to), _ in pasted.surveys {
+    start = pasted.ids().find(from) else return
+    if not pasted.ids()[start..].has(to) { return }
+  }
+
+  if pasted.split is some(marked) and not pasted.is_on_the_way(marked) { pasted.split = none }
+  @past.push(replace(edit @sheet, pasted))
+  (@row, @is_on_exits) = (0, false)
+  @move(0, 0)
+}
+
+type Input = keys(Step) | paste(List<Line>)
+
+fn check_against_model(original: Route, inputs: [Input]) {
   var desk = open(original), file = original
   var model = Model { sheet: sheet_of(original, List.filled_by(original.stops.size, at => at)) }
-  for step in steps.first_items(60) {
-    _ = desk.press(step.keys + escape)
-    model.perform(step)
+  for input in inputs.first_items(60) {
+    match input {
+      :keys(step) => {
+        _ = desk.press(step.keys + escape)
+        model.perform(step)
+      }
+      :paste(lines) => {
+        _ = desk.press(paste(lines.map(line => "{line.name()}\t{line.on}\t{line.off}\r").join("")))
+        model.paste(lines)
+      }
+    }
 
     // This saves only when it's due, as main does.
     if desk.state.saving is :due { desk.state.save_route((observed, _) => file = observed) }
@@ -159,6 +199,39 @@ test "each key changes just what it should" (seed: u64, size: u8, steps: List<St
     expect desk.state.row == model.row and (desk.state.side is :off) == model.is_on_exits
     expect desk.state.journey == Journey { from: model.from, to: model.to }
   }
+}
+
+test "each key changes just what it should" (seed: u64, size: u8, steps: List<Step>) {
+  check_against_model(invented_route(seed, size % 14, 20, 10), steps.map(step => Input.keys(step)))
+}
+
+test "each paste changes just what it should, whatever is typed around it" (
+  seed: u64,
+  size: u8,
+  rounds: List<(List<Step>, List<Line>)>,
+) {
+  var inputs = List<Input>()
+  for (steps, lines) in rounds {
+    inputs.extend(steps.first_items(6).map(step => Input.keys(step)))
+    inputs.push(:paste(lines.first_items(10)))
+  }
+
+  check_against_model(invented_route(seed, size % 4, 20, 30), inputs)
+}
+
+// The bits of `code` say which lines are named A, and which B.
+fn ring_sheet(size: Size, code: Size) -> List<Line> {
+  List.filled_by(size, at => Line { letter: code / 2.pow(at) % 2, on: u8(at), off: 1 })
+}
+
+test "every short sheet of two names moves a lock and the split as it should, or is refused" {
+  var original = Route.new()
+  original.replace_stops(["A", "B", "A", "B"].map(name => Stop { name })[..])
+  from = each(0..3)
+  original.lock(Journey { from, to: each(from + 1..4) }, 1)
+  original.mark_split(each(1, 2))
+  size = each(1..=5)
+  check_against_model(original, [:paste(ring_sheet(size, each(0..2.pow(size)))), :keys(:undo)])
 }
 
 test "Home goes to the boardings, even while there are no stops" {
