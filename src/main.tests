@@ -6,7 +6,7 @@ import server/scenarios {
 }
 import ./estimate
 import ./fixtures { route_of, with_balancing }
-import ./keyboard { left }
+import ./keyboard { left, paste }
 import ./report
 import ./route { Route }
 
@@ -54,6 +54,25 @@ test "a new route is saved as it's typed, and is there after a kill" with scenar
     press(second, "\t", "[5]")
     second.type_text("q")
     expect second.wait_for_exit(1s) == 0
+  })
+}
+
+test "a pasted route is saved, and is there when the folder is reopened" with scenarios {
+  scenarios.run(main, autostart: false, () => {
+    first = start()
+    sheet = paste("A\t50\t0\rB\t30\t20\rC\t20\t30\rD\t0\t50")
+    press(first, sheet, "Pasted 4 stops. Press u to undo.")
+    press(first, "u", "Press a to add")
+    expect saved_route() == Route.new()
+
+    // A slow line may deliver a paste in pieces.
+    first.type_text(sheet[..14])
+    wait(3s)
+    expect saved_route() == Route.new()
+    press(first, sheet[14..], "Pasted 4 stops.")
+    first.signal(:kill)
+    expect saved_route() == route_of([(50, 0), (30, 20), (20, 30), (0, 50)])
+    press(start(), "", "All 4 stops")
   })
 }
 

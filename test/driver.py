@@ -17,6 +17,34 @@ def totals(table, side, n):
     return sums
 
 
+def start(folder):
+    """Returns the running program, and the other end of its terminal."""
+    keyboard, terminal = pty.openpty()
+    fcntl.ioctl(terminal, termios.TIOCSWINSZ, struct.pack("4H", 24, 80, 0, 0))
+    program = subprocess.Popen([os.environ["PROGRAM"], folder], stdin=terminal, stdout=terminal)
+    os.close(terminal)
+    return program, keyboard
+
+
+def wait_for(keyboard, text):
+    """Returns what the program prints, up to and including `text`."""
+    screen = b""
+    while text not in screen:
+        screen += os.read(keyboard, 4096)
+    return screen
+
+
+def finish(program, keyboard, keys):
+    """Types keys that end with q, and waits for the program to exit."""
+    os.write(keyboard, keys)
+    try:
+        while os.read(keyboard, 4096):
+            pass
+    except OSError:
+        pass  # On Linux, this is how a read says that the program has closed the terminal.
+    assert program.wait() == 0
+
+
 def compare(folder, on, off, locks, split, balancing=False):
     """Opens a new route and saves its comparison. Returns those rows, and the seconds to open it."""
     os.mkdir(folder)
@@ -29,24 +57,12 @@ def compare(folder, on, off, locks, split, balancing=False):
         }, file)
 
     started = time.monotonic()
-    keyboard, terminal = pty.openpty()
-    fcntl.ioctl(terminal, termios.TIOCSWINSZ, struct.pack("4H", 24, 80, 0, 0))
-    program = subprocess.Popen([os.environ["PROGRAM"], folder], stdin=terminal, stdout=terminal)
-    os.close(terminal)
-
-    screen = b""
-    while b"matches" not in screen:
-        screen += os.read(keyboard, 4096)
+    program, keyboard = start(folder)
+    wait_for(keyboard, b"matches")
     opened = time.monotonic()
 
     # Visit each screen, save the comparison, and quit.
-    os.write(keyboard, b"\t\tsq")
-    try:
-        while os.read(keyboard, 4096):
-            pass
-    except OSError:
-        pass  # On Linux, this is how a read says that the program has closed the terminal.
-    assert program.wait() == 0
+    finish(program, keyboard, b"\t\tsq")
     print(f"{folder} opened in {opened - started:.2f} s, and saved in {time.monotonic() - opened:.2f} s", flush=True)
 
     with open(f"{folder}/comparison-1.csv", encoding="utf-8-sig", newline="") as file:
