@@ -5,6 +5,7 @@ import ./folder { CantSave }
 import ./report
 import ./route { Count, Journey, Name, Refusal, Route, Side, Stop, max_count, parse_count }
 import ./route_file
+import ./same_stops { has_journey, has_locks_of, has_split_of }
 import ./sheet
 import ./study { Study }
 
@@ -48,8 +49,8 @@ pub type App {
     @saving is :due or (@study.route == old @study.route and @saving == old @saving)
   }
 
-  // **Every edit can be undone.**
-  claim every pub method except [undo] {
+  // **Every edit can be undone.** A paste has its own claims for this rule and the next.
+  claim every pub method except [undo, paste] {
     if @study.route == old @study.route {
       identical(@history, old @history)
     } else {
@@ -58,7 +59,9 @@ pub type App {
   }
 
   // **Only unlocking or undoing takes a lock away.**
-  claim every pub method except [unlock, undo] { keeps_locks(old @study.route, @study.route) }
+  claim every pub method except [unlock, undo, paste] {
+    keeps_locks(old @study.route, @study.route)
+  }
 
   // **Balancing stays as the planner set it.**
   claim every pub method except [toggle_balancing, undo] {
@@ -243,6 +246,26 @@ pub fn App.remove_stop(edit self) {
 
 // Makes the stops of a pasted sheet the route's.
 pub fn App.paste(edit self, text: Str) {
+  spec before = old @study.route
+  spec is_taken = sheet.parse(text) succeeds
+    and every journey, _ in before.surveys { has_journey(before.stops, journey, sheet.parse(text)) }
+
+  // **A paste is taken whole or not at all,** the screen says which, and one undo takes it back.
+  claim if is_taken {
+    @study.route.stops == sheet.parse(text)
+      and identical(@history, old @history + [Frozen.of(before)])
+      and @notice is some(:done(_))
+  } else {
+    identical(self, App { ..old self, notice: @notice }) and @notice is some(:refused(_))
+  }
+
+  // **A paste never loses, changes or adds a lock,** and the mark stays with its stop.
+  claim if is_taken {
+    has_locks_of(@study.route, before)
+      and has_locks_of(before, @study.route)
+      and has_split_of(@study.route, before)
+  }
+
   stops = sheet.parse(text) catch e { return @refuse("Nothing was pasted: {e.explain()}") }
   var changed = @study.route
   changed.replace_stops(stops) catch lock {

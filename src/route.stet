@@ -1,4 +1,5 @@
 // What the planner has observed on one direction of a route. Nothing here is estimated.
+import ./same_stops { has_journey, has_locks_of, has_same_names, has_split_of, is_same_stop }
 
 // A number of passengers. Nine digits fit the 32-bit capacities of the flow solver.
 pub const max_count = 999_999_999
@@ -191,9 +192,45 @@ pub fn LostLock.explain(self, observed: Route) -> Text {
 
 // Locks and the split's mark go with their stops, which are known by their names.
 pub fn Route.replace_stops(edit self, take stops: List<Stop>) {
+  // **A new list is refused just when it has no place for a lock.**
+  claim succeeds == every journey, _ in old @surveys { has_journey(old @stops, journey, stops) }
+  claim if fails { identical(self, old self) }
+  claim if succeeds { @stops == stops and has_split_of(self, old self) }
+
+  // **No lock is lost, and none appears.**
+  claim if succeeds {
+    has_locks_of(self, old self) and has_locks_of(old self, self)
+  }
+
+  // **A recount of the same stops is always taken,** and moves no lock, even if names repeat.
+  claim if has_same_names(old @stops, stops) {
+    succeeds and @surveys == old @surveys and @split == old @split
+  }
+
   places = List.filled_by(@stops.size, at => find_same_stop(@stops, at, stops))
+  prove every later in 0..places.size {
+    every earlier in 0..later { places[later] is none or places[earlier] != places[later] }
+  } by {
+    same_stops.namesakes_differ(@stops)
+  }
+
+  prove if has_same_names(@stops, stops) {
+    every at in 0..places.size { places[at] == at }
+  } by {
+    prove every at in 0..places.size { is_same_stop(@stops, at, stops, at) } by {
+      same_stops.same_names_count_alike(@stops, stops, at, @stops[at].name)
+    }
+  }
+
   var surveys = Map<Journey, Count>()
   for journey, riders in @surveys {
+    invariant every done, figure in @surveys {
+      _rest.has(done)
+        or (places[done.from] is some(start)
+          and places[done.to] is some(end)
+          and surveys.get(Journey { from: start, to: end }) == some(figure))
+    }
+
     from = places[journey.from] else fail LostLock.left_out(journey, journey.from)
     to = places[journey.to] else fail LostLock.left_out(journey, journey.to)
     if to <= from { fail LostLock.reversed(journey) }
@@ -214,6 +251,10 @@ pub fn Route.replace_stops(edit self, take stops: List<Stop>) {
 // Returns where the stop at `at` is in another list. The second stop of a name is the second of
 // that name there, and so on.
 fn find_same_stop(before: [Stop], at: Size, after: [Stop]) -> Size? {
+  require at < before.size
+
+  claim every place: Size { (result == place) == is_same_stop(before, at, after, place) }
+
   name = before[at].name
   var earlier = before[..at].count(stop => stop.name == name)
   for place, stop in after {

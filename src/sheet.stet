@@ -24,6 +24,13 @@ pub fn Unreadable.explain(self) -> Text {
 }
 
 pub fn parse(text: Str) -> List<Stop> {
+  // **Each line that isn't blank gives one stop,** in the sheet's order.
+  spec rows = lines_of(text).filter(line => not is_skipped(line))
+  claim succeeds == (rows.size > 0 and every row in rows { parse_line(row) succeeds })
+  claim if succeeds {
+    result.size == rows.size and every at, row in rows { result[at] == parse_line(row) }
+  }
+
   var stops = List<Stop>()
   for at, line in lines_of(text) {
     if is_skipped(line) { continue }
