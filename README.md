@@ -16,12 +16,14 @@ For a tour, press `e` to load an example, and Tab to see its journeys. Press Tab
 
 `[131]` was surveyed, and `~75` is an estimate. A plain number is a count, or follows from the counts alone, as the loads and the number who change buses do.
 
+If your counts are in a spreadsheet, copy its three columns (name, On and Off, without their headings) and paste them on Counts. The sheet becomes the route's list of stops, and `u` takes it back. Stops are recognized by name, so a recount keeps your locks and the split. Nothing changes if a line is bad, or if the sheet leaves out or reverses the stops of a locked journey, and the screen says why. This needs a terminal that marks pastes ("bracketed paste"), as nearly all do. One that doesn't sends the sheet as keys.
+
 Real counts seldom agree exactly. Press `b` to balance them: the boardings mostly stand, and the exits are scaled to match, as evenly as any table allows. A count that this changed reads `*20`, and Counts shows what you typed beside it, as `*20 (18)`. Your own figures are kept, and `b` again brings them back. NOTES.md has the exact rules.
 
 | Screen | Keys |
 |-|-|
 | Any | Tab goes to the next screen, and the arrows move. `b` turns balancing on or off, `m` marks or clears the split, `s` saves its comparison, `u` undoes, `?` lists the keys and `q` quits |
-| Counts | Type a count and press Enter. `a` adds a stop, `i` inserts one, `r` renames and `d` deletes |
+| Counts | Type a count and press Enter. `a` adds a stop, `i` inserts one, `r` renames and `d` deletes. A paste replaces all the stops |
 | Journeys | Type a surveyed total and press Enter to lock it. `d` unlocks it |
 | Split | Shows what a split at each stop would do, and the details for the one that's marked |
 
@@ -32,7 +34,7 @@ Real counts seldom agree exactly. Press `b` to balance them: the boardings mostl
 3. Each fraction is rounded up or down so that every count still matches (src/rounding.stet), and the table is checked (src/journeys.stet).
 4. At a split, riders who pass through the stop have to change buses. Today's buses are shared between the halves by their peak loads, so riders within the busier half wait less, and those within the quieter half wait longer. This assumes that every link takes the same time (src/split.stet).
 
-The observations are in src/route.stet, the interface's state in src/app.stet, its screens in src/view.stet and src/*_screen.stet, and the files in src/folder.stet. A table for 200 stops takes from 0.05 s to about a second, the longest when most journeys are short, and one for 1,000 from about 3 s to 16 s. Balancing the counts of 200 stops first adds a few hundredths of a second.
+The observations are in src/route.stet, reading a pasted sheet in src/sheet.stet, the interface's state in src/app.stet, its screens in src/view.stet and src/*_screen.stet, and the files in src/folder.stet. A table for 200 stops takes from 0.05 s to about a second, the longest when most journeys are short, and one for 1,000 from about 3 s to 16 s. Balancing the counts of 200 stops first adds a few hundredths of a second.
 
 ## What's proved, and what isn't
 The proofs are about calls that return. None says that the program can't panic.
@@ -51,6 +53,8 @@ The proofs are about calls that return. None says that the program can't panic.
 | A stop's count is shown as the table's total for it, after `*` just when that isn't what was typed. The change that's reported is the sum of all the differences, and is large just when it's over a tenth of the typed boardings | The totals, the typed figure beside a count, the words of the messages, and putting all these on each screen and in the comparison |
 | A lock can't be overwritten, and only unlocking or undoing takes one away. Inserting or deleting a stop keeps every lock between the same two stops, adds none, and leaves the other stops alone. The stop that's deleted is the selected one | That a new stop goes beside the selected one |
 | Renaming a stop or typing a count changes just that name or count. Locking and unlocking change just the selected journey's lock. Marking a split puts the mark at the selected stop unless that's an end, or clears it if it's there already, and leaves the counts and locks alone | Which key does what, reading a typed number, and moving the selection. The route is compared with a plain model after every key |
+| A paste that's taken makes the stops and typed counts exactly those that were read, one for each line that isn't blank, in order, and one undo takes it back. It's refused just when it has no stops, has a bad line or has no place for a lock, and then only the message changes | Dividing the text into lines, telling which are blank, and reading a line's name and counts. Also the words and line numbers of the messages, the selection afterward, and that a paste arrives whole and only acts on Counts |
+| A paste keeps every lock's figure between the same two stops, and adds no lock. The split's mark stays with its stop, unless that goes or becomes an end. A sheet with the route's own names, in order, moves neither (src/same_stops.stet) | |
 | Every edit is noted as due to be saved, and can be undone. Undo takes back just the last one. A save only counts once writing the file has succeeded | That a save is then tried, and the file reads back the same, or the planner is told. That's tried with a full disk, signals and simulated faults |
 | route.json is only written after the folder has been locked, and the file has been read as a route or found missing. A comparison is only ever written as a new file | That a file which isn't valid fails to load, that the lock is kept and keeps a second copy out, and that a route.json which something else has changed isn't written over |
 | Scaling stops within its limit of work, or after 200 rounds | |
