@@ -1,9 +1,12 @@
 // Pastes sheets at the interface. In these, → stands for a tab and " / " for the end of a line.
+import ./app { App }
 import ./keyboard { Desk, down, end, escape, open, paste, right }
 import ./route { Route }
 
 const four_stops = "Ashram→50→0 / AIIMS→30→20 / Saket→20→30 / Mehrauli→0→50"
 const three_stops = "Ashram→40→0 / Saket→20→10 / Mehrauli→0→50"
+const ring = "ISBT→10→0 / Red Fort→5→4 / Delhi Gate→3→2 / Red Fort→2→6 / ISBT→0→8"
+const ring_less_a_visit = "ISBT→10→0 / Delhi Gate→3→2 / Red Fort→2→6 / ISBT→0→7"
 
 fn sheet(lines: Str, ending: Str = "\n") -> Text {
   paste(lines.replace(" / ", ending).replace("→", "\t"))
@@ -17,6 +20,21 @@ fn desk_with(lines: Str) -> Desk {
 
 fn typed(desk: Desk) -> Text {
   desk.state.study.route.stops.map(stop => "{stop.name}→{stop.on}→{stop.off}").join(" / ")
+}
+
+fn undone(state: App) -> Route {
+  var earlier = copy state
+  earlier.undo()
+  earlier.study.route
+}
+
+// Pastes a sheet that has to change nothing and add nothing to undo. Returns the screen as one
+// line.
+fn refusal_of(edit desk: Desk, lines: Str) -> Text {
+  before = desk.state
+  screen = desk.press(sheet(lines))
+  expect desk.state.study.route == before.study.route and undone(desk.state) == undone(before)
+  screen.replace("\n", " ")
 }
 
 test "a sheet is pasted into an empty route, and one u empties it again" {
@@ -121,6 +139,39 @@ test "a sheet that would lose a lock is refused, until that's unlocked" {
     )
   expect desk.state.study.route == before
   expect desk.press("\td\t\t" + sheet(lines)).contains("Pasted") and typed(desk) == lines
+}
+
+test "a sheet that drops a visit to a locked stop is refused, but another stop may go" {
+  var desk = desk_with(ring)
+  _ = desk.press("\t4\r\t\t")
+  expect refusal_of(edit desk, ring_less_a_visit).contains(
+    "Nothing was pasted: the journey from ISBT (stop 1) to Red Fort (stop 2) is locked, "
+      + "and the sheet changes how many stops are named Red Fort. Unlock it first."
+  )
+
+  expect desk.press(sheet("ISBT→10→0 / Red Fort→5→4 / Red Fort→2→6 / ISBT→0→7")).contains("Pasted")
+  expect desk.press("\t").contains("1 ISBT 10 [4] ")
+}
+
+test "a sheet that adds a visit to a locked stop is refused, but another stop may repeat" {
+  var desk = desk_with(four_stops)
+  _ = desk.press("\t{right}12\r\t\t")
+  expect refusal_of(edit desk, four_stops.replace("AIIMS", "Saket→0→0 / AIIMS")).contains(
+    "the journey from Ashram (stop 1) to Saket (stop 3) is locked, "
+      + "and the sheet changes how many stops are named Saket."
+  )
+
+  expect desk.press(sheet(four_stops.replace("Mehrauli", "AIIMS→0→0 / Mehrauli")))
+    .contains("Pasted 5 stops.")
+  expect desk.press("\t").contains("1 Ashram 50 ~20 [12] ")
+}
+
+test "a sheet that drops a visit to the marked stop clears the split, and one u brings it back" {
+  var desk = desk_with(ring)
+  _ = desk.press("{down}m")
+  expect not desk.press(sheet(ring_less_a_visit)).contains("Split at")
+  expect typed(desk) == ring_less_a_visit
+  expect desk.press("u").contains("Split at Red Fort (stop 2)") and typed(desk) == ring
 }
 
 test "after a sheet that matches the route, u doesn't take back an earlier edit" {
