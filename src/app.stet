@@ -5,7 +5,7 @@ import ./folder { CantSave }
 import ./report
 import ./route { Count, Journey, Name, Refusal, Route, Side, Stop, max_count, parse_count }
 import ./route_file
-import ./same_stops { has_journey, has_locks_of, has_split_of }
+import ./same_stops { has_as_many_visits, has_journey, has_locks_of, has_split_of }
 import ./sheet
 import ./study { Study }
 
@@ -264,6 +264,16 @@ pub fn App.paste(edit self, text: Str) {
     has_locks_of(@study.route, before)
       and has_locks_of(before, @study.route)
       and has_split_of(@study.route, before)
+  }
+
+  // **A paste never guesses which visit went or came,** for a lock or for the mark.
+  claim every journey, _ in before.surveys {
+    has_as_many_visits(before.stops, journey.from, @study.route.stops)
+      and has_as_many_visits(before.stops, journey.to, @study.route.stops)
+  }
+
+  claim if before.split is some(marked) and @study.route.split is not none {
+    has_as_many_visits(before.stops, marked, @study.route.stops)
   }
 
   stops = sheet.parse(text) catch e { return @refuse("Nothing was pasted: {e.explain()}") }

@@ -88,6 +88,47 @@ test "stops that share a name are matched in order" {
   expect current.replace_stops(stops_named("BAAA")) fails :left_out(_, 5)
 }
 
+// The bits of `names` say which visits are to A and which to B, and those of `kept` which are
+// listed. A visit's boardings are its number, so a test can tell it from others of that name.
+fn visits(names: Size, kept: Size) -> List<Stop> {
+  all = List.filled_by(5, at => Stop { name: ["A", "B"][names / 2.pow(at) % 2], on: Count(at) })
+  all.filter(stop => kept / 2.pow(stop.on) % 2 == 1)
+}
+
+fn surveyed_visits(current: Route) -> List<(Stop, Stop)> {
+  current.surveys.map((journey, _) => (current.stops[journey.from], current.stops[journey.to]))
+}
+
+test "whichever visits a new list drops, or whichever it adds, no lock or mark goes to another" {
+  for names in 0..32 {
+    for kept in 0..32 {
+      (all, fewer) = (visits(names, 31), visits(names, kept))
+      check_visits_stay(all, fewer)
+      check_visits_stay(fewer, all)
+    }
+  }
+}
+
+fn check_visits_stay(stops: List<Stop>, new_stops: List<Stop>) {
+  var plain = Route.new()
+  plain.replace_stops(stops)
+  for to in 1..stops.size {
+    for from in 0..to {
+      var locked = copy plain
+      locked.lock(Journey { from, to }, 1)
+      locked.replace_stops(new_stops) catch _ {}
+      expect surveyed_visits(locked) == [(stops[from], stops[to])]
+    }
+  }
+
+  for at in 1..stops.size - 1 {
+    var marked = copy plain
+    marked.mark_split(at)
+    marked.replace_stops(new_stops)
+    expect if marked.split is some(moved) { marked.stops[moved] == stops[at] }
+  }
+}
+
 test "a new list that has no place for a lock changes nothing" {
   var current = route_of(List.filled(4, (0, 0)), [(0, 1, 4), (1, 3, 0)])
   current.mark_split(2)

@@ -12,6 +12,11 @@ pub spec fn is_same_stop(before: [Stop], at: Size, after: [Stop], place: Size) -
 
 spec fn count_named(stops: [Stop], name: Str) -> Int { stops.count(stop => stop.name == name) }
 
+// Whether the name of the stop at `at` is on just as many stops in another list.
+pub spec fn has_as_many_visits(before: [Stop], at: Size, after: [Stop]) -> Bool {
+  at < before.size and count_named(after, before[at].name) == count_named(before, before[at].name)
+}
+
 pub spec fn has_same_names(before: [Stop], after: [Stop]) -> Bool {
   before.size == after.size and every at, stop in before { stop.name == after[at].name }
 }
