@@ -1,7 +1,7 @@
 # Notes
 
 ## Open questions
-1. Should a paste be able to remove a lock? The ticket says that stops which the sheet leaves out go, and that the sheet sets the order, but rule 3 says that a lock stays until it's unlocked. For now rule 3 wins: a paste is refused if it leaves out a stop with a locked journey, or puts such a journey's stops the other way round.
+None.
 
 ## Rules that must always hold
 1. Nobody gets off before boarding, or at the stop where they boarded.
@@ -14,6 +14,7 @@
 8. Balancing never changes what I typed or locked, and I can always tell a changed count from a typed one, even without color.
 9. A paste is taken whole or not at all, and one `u` takes it back.
 10. Once a paste is taken, the stops and their typed counts are exactly the sheet's, in its order.
+11. A paste never removes a lock. One that's taken leaves every lock's two names on just as many stops as before.
 
 ## Other rules
 - A folder holds one direction of one route, with at most one split. The split is at a stop other than the first or last, and both halves serve that stop.
@@ -51,7 +52,7 @@
 - A paste on Counts, with no prompt or help open, replaces the route's stops, wherever the selection was. It's one edit, and selects the first stop's On. Its counts are typed counts, and balancing stays as it was.
 - Each line is a name, On and Off, separated by tabs, and ends in LF, CR or CR LF. Lines of nothing but spaces and tabs are skipped, and so are spaces around a cell, including no-break ones. Names and counts follow the rules for typed ones, but an empty count is 0. Quotes mean nothing special.
 - A line whose name is on the route, spelled exactly alike, is that same stop. Where a name repeats, its first line is its first stop, and so on. Any other line is a new stop, and stops that the sheet leaves out go.
-- Locks and the split's mark follow their stops. The mark is cleared if its stop goes or becomes an end.
+- Locks and the split's mark follow their stops. The mark is cleared if the sheet changes how many stops have its stop's name, or makes that stop an end.
 - A paste is refused if a line hasn't just three cells, or has a bad name or count. The screen gives the first such line's number, counting skipped lines, and what's wrong with it. A paste with no stops is refused too.
-- A sheet with no bad line is still refused if it leaves out a stop with a locked journey, or puts such a journey's stops the other way round. The screen names one such journey, to be unlocked first.
+- A sheet with no bad line is still refused if it changes how many stops have the name of either end of a locked journey, or puts such a journey's stops the other way round. The screen names one such journey, to be unlocked first. It says that the sheet leaves out an end if that name has gone altogether, and otherwise gives the name whose number changed.
 - A refused paste adds nothing to undo. One that's taken always does, even if it matches the route, so that the `u` which it offers never takes back an earlier edit.

@@ -63,6 +63,8 @@ fn sheet_of(observed: Route, ids: [Int]) -> Sheet {
 
 fn Sheet.ids(self) -> List<Int> { @entries.map(entry => entry.id) }
 
+fn Sheet.count_named(self, name: Str) -> Int { @entries.count(entry => entry.name == name) }
+
 fn Sheet.is_on_the_way(self, id: Int) -> Bool {
   @ids().find(id) is some(at) and at != 0 and at != @entries.size - 1
 }
@@ -164,7 +166,13 @@ fn Model.paste(edit self, lines: [Line]) {
     pasted.entries.push(Entry { id, name: line.name(), on: line.on, off: line.off })
   }
 
+  // These are the stops whose name is now on more or fewer stops than it was.
+  recounted = @sheet.entries
+    .filter(entry => pasted.count_named(entry.name) != @sheet.count_named(entry.name))
+    .map(entry => entry.id)
+  if pasted.split is some(marked) and recounted.has(marked) { pasted.split = none }
   for (from, to), _ in pasted.surveys {
+    if recounted.has(from) or recounted.has(to) { return }
     start = pasted.ids().find(from) else return
     if not pasted.ids()[start..].has(to) { return }
   }

@@ -178,11 +178,27 @@ pub fn Route.remove_stop(edit self, at: Size) {
 }
 
 // A locked journey that a new list of stops has no place for. Its positions are in the old list.
-pub type LostLock = left_out(journey: Journey, stop: Size) | reversed(journey: Journey)
+pub type LostLock =
+  | left_out(journey: Journey, stop: Size)
+  | visits_changed(journey: Journey, stop: Size)
+  | reversed(journey: Journey)
+
+// Says why a new list has no match for one of a journey's stops. A name that's gone comes first.
+fn unmatched(before: [Stop], journey: Journey, after: [Stop]) -> LostLock {
+  (origin, destination) = (before[journey.from].name, before[journey.to].name)
+  if visits(after, origin) == 0 { return :left_out(journey, journey.from) }
+  if visits(after, destination) == 0 { return :left_out(journey, journey.to) }
+  is_origin = visits(after, origin) != visits(before, origin)
+  :visits_changed(journey, if is_origin { journey.from } else { journey.to })
+}
+
+fn visits(stops: [Stop], name: Str) -> Int { stops.count(stop => stop.name == name) }
 
 pub fn LostLock.explain(self, observed: Route) -> Text {
   (journey, problem): (Journey, Text) = match self {
     :left_out(locked, stop) => (locked, "leaves out {observed.label(stop)}")
+    :visits_changed(locked, stop) =>
+      (locked, "changes how many stops are named {observed.stops[stop].name}")
     :reversed(locked) => (locked, "has those stops the other way round")
   }
 
@@ -219,6 +235,7 @@ pub fn Route.replace_stops(edit self, take stops: List<Stop>) {
   } by {
     prove every at in 0..places.size { is_same_stop(@stops, at, stops, at) } by {
       same_stops.same_names_count_alike(@stops, stops, at, @stops[at].name)
+      same_stops.same_names_count_alike(@stops, stops, stops.size, @stops[at].name)
     }
   }
 
@@ -231,13 +248,13 @@ pub fn Route.replace_stops(edit self, take stops: List<Stop>) {
           and surveys.get(Journey { from: start, to: end }) == some(figure))
     }
 
-    from = places[journey.from] else fail LostLock.left_out(journey, journey.from)
-    to = places[journey.to] else fail LostLock.left_out(journey, journey.to)
+    from = places[journey.from] else fail unmatched(@stops, journey, stops)
+    to = places[journey.to] else fail unmatched(@stops, journey, stops)
     if to <= from { fail LostLock.reversed(journey) }
     surveys[Journey { from, to }] = riders
   }
 
-  // The mark goes if its stop does, or if that's now an end of the route.
+  // The mark goes if its stop has no match, or if that's now an end of the route.
   @split = if @split is some(marked) and places[marked] is some(at) and 0 < at < stops.size - 1 {
     at
   } else {
@@ -249,14 +266,15 @@ pub fn Route.replace_stops(edit self, take stops: List<Stop>) {
 }
 
 // Returns where the stop at `at` is in another list. The second stop of a name is the second of
-// that name there, and so on.
+// that name there, and so on. If that list has more or fewer of them, it can't say which is which.
 fn find_same_stop(before: [Stop], at: Size, after: [Stop]) -> Size? {
   require at < before.size
 
   claim every place: Size { (result == place) == is_same_stop(before, at, after, place) }
 
   name = before[at].name
-  var earlier = before[..at].count(stop => stop.name == name)
+  if visits(after, name) != visits(before, name) { return none }
+  var earlier = visits(before[..at], name)
   for place, stop in after {
     if stop.name != name { continue }
     if earlier == 0 { return place }

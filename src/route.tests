@@ -78,19 +78,27 @@ test "stops that share a name are matched in order" {
   current.lock(Journey { from: 0, to: 2 }, 1)
   current.lock(Journey { from: 2, to: 3 }, 2)
   current.mark_split(3)
-  current.replace_stops(stops_named("BAXAABB"))
+  current.replace_stops(stops_named("BAXAABY"))
   expect current.split == 5
     and current.surveys == Map.of_pairs([
       (Journey { from: 1, to: 3 }, Count(1)),
       (Journey { from: 3, to: 5 }, Count(2)),
     ])
 
-  expect current.replace_stops(stops_named("BAAA")) fails :left_out(_, 5)
+  expect current.replace_stops(stops_named(each("BAAA", "BAAABB"))) fails :visits_changed(_, 5)
+}
+
+test "a refusal names the end whose visits changed, unless the other has gone altogether" {
+  var current = route_of(List.filled(2, (0, 0)), [(0, 1, 4)])
+  expect current.replace_stops(stops_named("AAB")) fails :visits_changed(_, 0)
+  expect current.replace_stops(stops_named(each("ABB", "BBA"))) fails :visits_changed(_, 1)
+  expect current.replace_stops(stops_named("AA")) fails :left_out(_, 1)
+  expect current.replace_stops(stops_named("BB")) fails :left_out(_, 0)
 }
 
 // The bits of `names` say which visits are to A and which to B, and those of `kept` which are
 // listed. A visit's boardings are its number, so a test can tell it from others of that name.
-fn visits(names: Size, kept: Size) -> List<Stop> {
+fn numbered_visits(names: Size, kept: Size) -> List<Stop> {
   all = List.filled_by(5, at => Stop { name: ["A", "B"][names / 2.pow(at) % 2], on: Count(at) })
   all.filter(stop => kept / 2.pow(stop.on) % 2 == 1)
 }
@@ -102,7 +110,7 @@ fn surveyed_visits(current: Route) -> List<(Stop, Stop)> {
 test "whichever visits a new list drops, or whichever it adds, no lock or mark goes to another" {
   for names in 0..32 {
     for kept in 0..32 {
-      (all, fewer) = (visits(names, 31), visits(names, kept))
+      (all, fewer) = (numbered_visits(names, 31), numbered_visits(names, kept))
       check_visits_stay(all, fewer)
       check_visits_stay(fewer, all)
     }

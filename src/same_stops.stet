@@ -2,12 +2,13 @@
 import ./route { Journey, Route, Stop }
 
 // Whether two lists have the same stop at these positions: they have the same name, and as many
-// stops of that name before them.
+// stops of that name both before them and in all.
 pub spec fn is_same_stop(before: [Stop], at: Size, after: [Stop], place: Size) -> Bool {
   at < before.size
     and place < after.size
     and before[at].name == after[place].name
     and count_named(before[..at], before[at].name) == count_named(after[..place], before[at].name)
+    and has_as_many_visits(before, at, after)
 }
 
 spec fn count_named(stops: [Stop], name: Str) -> Int { stops.count(stop => stop.name == name) }
