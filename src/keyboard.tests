@@ -16,6 +16,9 @@ pub const page_down = "\x1b[6~"
 pub const escape = "\x1b"
 pub const backspace = "\x7f"
 
+// What most terminals send when this key is pressed with Alt.
+pub fn alt(key: Str) -> Text { escape + key }
+
 // What a terminal sends when this text is pasted.
 pub fn paste(text: Str) -> Text { "\x1b[200~{text}\x1b[201~" }
 

@@ -6,9 +6,9 @@ import server/scenarios {
 }
 import ./estimate
 import ./fixtures { route_of, with_balancing }
-import ./keyboard { left, paste }
+import ./keyboard { alt, down, end, escape, left, paste, right }
 import ./report
-import ./route { Route }
+import ./route { Count, Route }
 
 const route_path = "534/route.json"
 
@@ -73,6 +73,37 @@ test "a pasted route is saved, and is there when the folder is reopened" with sc
     first.signal(:kill)
     expect saved_route() == route_of([(50, 0), (30, 20), (20, 30), (0, 50)])
     press(start(), "", "All 4 stops")
+  })
+}
+
+const four_stops: [(Count, Count); 4] = [(50, 0), (30, 20), (20, 30), (0, 50)]
+
+test "Alt-B doesn't leave a rename, but Esc does, and b after a pause is a command" with scenarios {
+  with_route(route_of(four_stops), () => {
+    program = start()
+    press(program, "{down}r{alt("b")}{end} Gate\r", "2 B Gate")
+    expect saved_route().stops.map(stop => stop.name) == ["A", "B Gate", "C", "D"]
+    expect not saved_route().is_balancing
+
+    press(program, "r", "Name of stop 2")
+    program.type_text(escape)
+    wait(200ms)
+    expect not screen(program).contains("Name of stop 2")
+    press(program, "b", "Balancing is on")
+  })
+}
+
+test "Alt with a command's letter doesn't run it" with scenarios {
+  original = route_of(four_stops, [(0, 2, 12)])
+  with_route(original, () => {
+    program = start()
+    press(program, "\t{right}", "[12] surveyed and locked")
+    program.type_text(alt("d") + alt("b") + alt("m") + alt("q"))
+    wait(1s)
+    expect program.exit_code() is none and saved_route() == original
+
+    program.type_text("\t\t{down}{alt("d")}{alt("m")}q")
+    expect program.wait_for_exit(1s) == 0 and saved_route() == original
   })
 }
 
