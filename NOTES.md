@@ -15,6 +15,7 @@ None.
 9. A paste is taken whole or not at all, and one `u` takes it back.
 10. Once a paste is taken, the stops and their typed counts are exactly the sheet's, in its order.
 11. A paste never removes a lock. One that's taken leaves every lock's two names on just as many stops as before.
+12. An Alt key never changes my route.
 
 ## Other rules
 - A folder holds one direction of one route, with at most one split. The split is at a stop other than the first or last, and both halves serve that stop.
@@ -29,6 +30,7 @@ None.
 - Scaling stops within about a second if it hasn't settled, or after 200 rounds if those take longer. The table still matches every count, and the screen and the CSV file call its estimates rough.
 - On a small screen, a number that doesn't fit is left out, and never cut short. That includes one in a stop's name.
 - On a short screen, the messages get their rows first. The Split screen then keeps the selected stop in sight, and cuts its comparison short.
+- Alt with another key never closes a prompt or the help, or runs a command.
 - Undo goes back as far as the start of this run.
 - A saved comparison is never overwritten. In it, surveyed and estimated riders have separate columns.
 - Only one copy of the program can have a folder open. If route.json isn't valid when it's opened, the program says why, leaves it alone and exits with 1.

@@ -34,9 +34,10 @@ pub fn Desk.frame(edit self) -> Frame {
   })
 }
 
-// Types the keys, and returns the screen with each run of spaces cut down to one.
+// Types the keys, and returns the screen with each run of spaces cut down to one. Esc has to come
+// last, or it's read as Alt.
 pub fn Desk.press(edit self, keys: Str) -> Text {
-  @session.send_keys(keys, uses_alt: false)
+  @session.send_keys(keys)
   screen = @frame().text()
   screen.lines().map(line => line.words().list().join(" ")).join("\n")
 }

@@ -58,7 +58,7 @@ fn run_on_screen(path: Path, edit state: App) -> ui.Ending {
   (ending, received) = terminal.full_screen(time_to_stop, screen => with ScreenIo = screen.io() {
     // Without the mouse, the terminal lets the planner select and copy figures.
     // A paste that's over the limit would arrive in pieces, each of which would replace the route.
-    options = ui.Options { uses_mouse: false, uses_alt: false, max_paste_bytes: Size.largest() }
+    options = ui.Options { uses_mouse: false, max_paste_bytes: Size.largest() }
     ui.run(edit state, options, (edit draft, edit provider) => with ui.View = edit provider {
       view.show(edit draft, csv => folder.save_comparison(path, csv))
       autosave(path, edit draft)

@@ -92,7 +92,8 @@ test "every screen can be drawn at any size" (
 ) {
   var desk = open(invented_route(1, size % 30, 900, 10), (Int(columns), Int(rows)))
   for action in actions.first_items(10) { _ = desk.press(action.keys) }
-  for _ in Screen.all { expect desk.press("{escape}\t") succeeds }
+  _ = desk.press(escape)
+  for _ in Screen.all { expect desk.press("\t") succeeds }
 }
 
 // Returns each number in any script, with its separators and the sign or the mark that's before it.
@@ -257,6 +258,18 @@ test "no Alt key changes the route, closes or opens anything, or runs a command"
     // A prompt may lose a word, but nothing is typed into it.
     expect (after.prompt?.answer.size else 0) <= (before.prompt?.answer.size else 0)
   }
+}
+
+test "in a prompt, Alt keys move and erase by words" {
+  (keys, name) = each(
+    ("{alt("b")}Old ", "A Old Gate"),
+    ("{home}{alt("f")}shram", "Ashram Gate"),
+    ("{alt("b")}{alt("d")}Depot", "A Depot"),
+  )
+
+  var desk = open(route_of([(7, 0), (0, 7)]))
+  _ = desk.press("r Gate{keys}\r")
+  expect desk.state.study.route.stops.map(stop => stop.name) == [name, "B"]
 }
 
 test "the help doesn't cover an estimate's mark, which would leave it looking like a count" {
