@@ -1,7 +1,7 @@
 // Types at the interface, and compares the route after each key with a plain model of it.
 import ./fixtures { invented_route, route_of }
 import ./keyboard {
-  backspace, down, end, escape, home, left, open, page_down, page_up, paste, right, up,
+  backspace, down, end, escape, home, left, open, page_down, page_up, paste, right, shift_tab, up,
 }
 
 // Each of these is followed by Esc, so that it leaves no prompt open.
@@ -183,7 +183,39 @@ fn Model.paste(edit self, lines: [Line]) {
   @move(0, 0)
 }
 
-type Input = keys(Step) | paste(List<Line>)
+// A key that's pressed after a number. `steps` is what it does if that didn't open a prompt.
+table Ending | key: Str  | steps: List<Step> {
+  tab        | "\t"      | [:next_screen]
+  back_tab   | shift_tab | [:next_screen, :next_screen]
+  above      | up        | [:go_up]
+  below      | down      | [:go_down]
+  page_above | page_up   | [:page_back]
+  page_below | page_down | [:page_on]
+}
+
+fn Model.type_twelve(edit self, ending: Ending) {
+  ids = @sheet.ids()
+  opens_prompt = match @screen {
+    0 => ids.size > 0
+    1 => ids.size > 1 and not @sheet.surveys.has((ids[@from], ids[@to]))
+    else => false
+  }
+
+  if not opens_prompt {
+    for step in ending.steps { @perform(step) }
+    return
+  }
+
+  typed_in = (@row, @is_on_exits)
+  @perform(:type_twelve)
+  if ending is :tab and @screen == 1 { @perform(:go_right) }
+  if ending is :above | :below {
+    (@row, @is_on_exits) = typed_in
+    @perform(ending.steps[0])
+  }
+}
+
+type Input = keys(Step) | twelve(Ending) | paste(List<Line>)
 
 fn check_against_model(original: Route, inputs: [Input]) {
   var desk = open(original), file = original
@@ -193,6 +225,10 @@ fn check_against_model(original: Route, inputs: [Input]) {
       :keys(step) => {
         _ = desk.press(step.keys + escape)
         model.perform(step)
+      }
+      :twelve(ending) => {
+        _ = desk.press("12{ending.key}")
+        model.type_twelve(ending)
       }
       :paste(lines) => {
         _ = desk.press(paste(lines.map(line => "{line.name()}\t{line.on}\t{line.off}\r").join("")))
@@ -206,11 +242,24 @@ fn check_against_model(original: Route, inputs: [Input]) {
     expect sheet_of(file, model.sheet.ids()) == model.sheet
     expect desk.state.row == model.row and (desk.state.side is :off) == model.is_on_exits
     expect desk.state.journey == Journey { from: model.from, to: model.to }
+    expect Int(desk.state.screen) == model.screen and desk.state.prompt is none
   }
 }
 
 test "each key changes just what it should" (seed: u64, size: u8, steps: List<Step>) {
   check_against_model(invented_route(seed, size % 14, 20, 10), steps.map(step => Input.keys(step)))
+}
+
+test "each key that ends a number enters it and moves as it should, whatever is typed around it" (
+  seed: u64,
+  size: u8,
+  rounds: List<(Step, Ending)>,
+) {
+  inputs = rounds.flat_map(((step, ending)) => [Input.keys(step), Input.twelve(ending)])
+  check_against_model(
+    invented_route(seed, size % 14, 20, 10),
+    [Input.keys(each(:go_home, :next_screen))] + inputs,
+  )
 }
 
 test "each paste changes just what it should, whatever is typed around it" (

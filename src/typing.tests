@@ -1,7 +1,7 @@
 // Types numbers at the interface as one would in a spreadsheet, with other keys than Enter after
 // them.
 import ./fixtures { route_of }
-import ./keyboard { down, open }
+import ./keyboard { down, open, page_down, page_up, paste, right, shift_tab, up }
 import ./route { Count }
 
 const four_stops: [(Count, Count); 4] = [(50, 0), (30, 20), (20, 30), (0, 50)]
@@ -30,4 +30,37 @@ test "Tab refuses what isn't a number, and leaves it in the prompt" {
 test "Tab locks a survey, and goes on to the journey on its right" {
   var desk = open(route_of(four_stops))
   expect desk.press("\t20\t12\r").contains("1 A 50 [20] [12] ~18\n2 B 30 ~18 ~12\n")
+}
+
+const moving_keys: [Str; 6] = ["\t", up, down, shift_tab, page_up, page_down]
+
+test "from any cell, two numbers with moving keys between them are never saved as one" {
+  place = each("", "\t") + down.repeat(each(0..4)) + right.repeat(each(0..3))
+  for first in moving_keys {
+    for second in ["", "\t", up, down] {
+      var desk = open(route_of(four_stops))
+      _ = desk.press("{place}61{first}{second}72\r")
+      observed = desk.state.study.route
+      figures = observed.stops.flat_map(stop => [stop.on, stop.off]) + observed.surveys.values()
+      expect figures.all(figure => figure is 0 | 20 | 30 | 50 | 61 | 72)
+      expect figures.has(61) or figures.has(72)
+    }
+  }
+}
+
+test "a moving key refuses just as Enter does, and nothing moves" {
+  answer = each("", "5x", "-3", "1000000000", paste("50\t20"))
+  keys = "{each("", "\t")}{down}\r{answer}"
+  var desk = open(route_of(four_stops)), entered = open(route_of(four_stops))
+  screen = desk.press(keys + each(moving_keys))
+  expect screen == entered.press("{keys}\r") and screen.contains("Type a whole number")
+  expect desk.highlights() == entered.highlights() and desk.state.prompt == entered.state.prompt
+  expect desk.state.study.route == route_of(four_stops)
+}
+
+test "a moving key does nothing while a name is being typed" {
+  keys = "{down}{each("a", "i", "r")}12"
+  var desk = open(route_of(four_stops)), unmoved = open(route_of(four_stops))
+  expect desk.press(keys + each(moving_keys)) == unmoved.press(keys)
+  expect desk.press("3\r") == unmoved.press("3\r")
 }
