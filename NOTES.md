@@ -16,6 +16,7 @@ None.
 10. Once a paste is taken, the stops and their typed counts are exactly the sheet's, in its order.
 11. A paste never removes a lock. One that's taken leaves every lock's two names on just as many stops as before.
 12. An Alt key never changes my route.
+13. Two numbers with Tab, Up or Down between them are never saved as one.
 
 ## Other rules
 - A folder holds one direction of one route, with at most one split. The split is at a stop other than the first or last, and both halves serve that stop.

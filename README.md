@@ -29,6 +29,8 @@ Real counts seldom agree exactly. Press `b` to balance them: the boardings mostl
 | Journeys | Type a surveyed total and press Enter to lock it. `d` unlocks it |
 | Split | Shows what a split at each stop would do, and the details for the one that's marked |
 
+While you're typing a count or a survey, Tab, Up and Down enter it as Enter does, and stay on that screen. Tab goes on to the next count, or to the journey on the right, and Up and Down move from the cell that you typed in. Shift-Tab, Page Up and Page Down do just what Enter does. If the number is refused, nothing moves. A name is only entered by Enter.
+
 Esc cancels a prompt or closes the help. Alt with another key does neither, and runs no command. In a prompt, Alt-B and Alt-F move by a word, and Alt-D erases one. A terminal sends Alt as Esc and then the key, so Esc and a key that arrive together (within 50 ms) count as Alt. The exception is Esc twice, which is still Esc.
 
 ## How it works
@@ -42,7 +44,7 @@ The observations are in src/route.stet, reading a pasted sheet in src/sheet.stet
 
 ## What's proved, and what isn't
 The proofs cover the figures that the program works out, and what each edit does to the route. Four things are only tested, for all the rules below:
-- **Keys and typing:** which key does what, that no Alt key changes the route, reading a typed number, and where the selection goes.
+- **Keys and typing:** which key does what, that no Alt key changes the route, where a typed number ends, reading it, and where the selection goes.
 - **What you see:** that the screens and the saved comparison put the right figure in the right place, whole, and with the right words and colors.
 - **Reopening:** that your stops, counts, locks, split and balancing setting come back from route.json as you left them.
 - **Getting an answer:** that the program doesn't panic, and so finds a table whenever one exists. Small routes are compared with a full search.

@@ -19,6 +19,10 @@ pub table Screen | title: Str {
 pub type Question = new_stop(at: Size) | name | count | survey
 pub data Prompt { question: Question, answer: Text = "" }
 
+// Where to go once a number is entered. On Counts, `onward` and `across` both go to the next count.
+// On Journeys, `onward` stays on the journey that was locked.
+pub type Heading = onward | across | up | down
+
 pub type Notice = done(Text) | refused(Text)
 
 // Whether the file has the route as it is now.
@@ -121,7 +125,7 @@ pub fn App.ask(edit self, question: Question, answer: Str = "") {
 }
 
 // Acts on what was typed. An answer that's refused stays in the prompt, to be corrected.
-pub fn App.submit(edit self) {
+pub fn App.submit(edit self, heading: Heading = :onward) {
   prompt = @prompt else return
   answer = unicode.trim(prompt.answer)
   match prompt.question {
@@ -132,6 +136,21 @@ pub fn App.submit(edit self) {
   }
 
   @prompt = none
+  match heading {
+    :up => @move(-1, 0)
+    :down => @move(1, 0)
+    :onward | :across if prompt.question is :count => @select_next_count()
+    :across => @move(0, 1)
+    :onward => {}
+  }
+}
+
+// Goes from On to Off and then to the next stop, so that a sheet can be typed straight through.
+fn App.select_next_count(edit self) {
+  match @side {
+    :on => @move(0, 1)
+    :off => if @row + 1 < @study.route.stops.size { @move(1, -1) }
+  }
 }
 
 const needs_name = "A stop needs a name."
@@ -204,7 +223,6 @@ fn App.rename(edit self, name: Name) {
   @replace_stop(Stop { ..@selected_stop(), name })
 }
 
-// Moves on to the next count, so that a sheet can be typed straight through.
 fn App.set_count(edit self, count: Count) {
   // **Typing a count changes just the one that's selected.**
   claim only_replaces(old @study.route, @study.route, old @row, match old @side {
@@ -214,14 +232,8 @@ fn App.set_count(edit self, count: Count) {
 
   stop = @selected_stop()
   match @side {
-    :on => {
-      @replace_stop(Stop { ..stop, on: count })
-      @move(0, 1)
-    }
-    :off => {
-      @replace_stop(Stop { ..stop, off: count })
-      if @row + 1 < @study.route.stops.size { @move(1, -1) }
-    }
+    :on => @replace_stop(Stop { ..stop, on: count })
+    :off => @replace_stop(Stop { ..stop, off: count })
   }
 }
 

@@ -166,7 +166,18 @@ fn prompt_line(edit state: App, columns: Size) {
   })
 
   if is_submitted { state.submit() }
+  if state.prompt?.question is some(:count | :survey) { handle_number_endings(edit state) }
   if ui.is_pressed(:escape, help: "cancel") { state.prompt = none }
+}
+
+// As in a spreadsheet, a key that leaves the cell enters the number.
+fn handle_number_endings(edit state: App) {
+  if ui.is_pressed(:tab) { state.submit(:across) }
+  if ui.is_pressed(:up) { state.submit(:up) }
+  if ui.is_pressed(:down) { state.submit(:down) }
+  if ui.is_pressed(:tab, mods: :shift) or ui.is_pressed(:page_up) or ui.is_pressed(:page_down) {
+    state.submit()
+  }
 }
 
 fn question_text(state: App, question: Question) -> Text {

@@ -2,7 +2,9 @@
 import unicode
 import ./fixtures { invented_route, route_of, with_balancing }
 import ./folder { CantSave }
-import ./keyboard { alt, down, end, escape, home, left, open, page_down, page_up, right, shift_tab, up }
+import ./keyboard {
+  alt, down, end, escape, home, left, open, page_down, page_up, right, shift_tab, up,
+}
 import ./route { Count, Route }
 
 // Each of these leaves no prompt open, so that a test knows what the next key means.
