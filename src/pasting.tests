@@ -174,6 +174,29 @@ test "a sheet that drops a visit to the marked stop clears the split, and one u 
   expect desk.press("u").contains("Split at Red Fort (stop 2)") and typed(desk) == ring
 }
 
+fn numbered_stops(count: Size) -> List<Text> { List.filled_by(count, at => "S{at + 1}→0→0") }
+
+test "a sheet of 500 stops is taken, since skipped lines don't count" {
+  var desk = desk_with(four_stops)
+  expect desk.press(sheet(numbered_stops(500).join(" /  / ") + " /  / "))
+    .contains("Pasted 500 stops.")
+}
+
+test "a sheet of 501 stops is refused, with its size and the limit" {
+  var desk = desk_with(four_stops)
+  _ = desk.press(each("b", ""))
+  expect refusal_of(edit desk, numbered_stops(501).join(" /  / "))
+    .contains("Nothing was pasted: the sheet has 501 stops, and 500 is the most.")
+}
+
+test "a bad line is reported ahead of a sheet's size, and a lock after it" {
+  var desk = desk_with(four_stops)
+  _ = desk.press("\t20\r\t\t")
+  lines = numbered_stops(600).join(" / ")
+  expect refusal_of(edit desk, "{lines} / Total").contains("line 601 has too few cells.")
+  expect refusal_of(edit desk, lines).contains("the sheet has 600 stops")
+}
+
 test "after a sheet that matches the route, u doesn't take back an earlier edit" {
   var desk = desk_with(four_stops)
   _ = desk.press("\t20\r\t\t")
