@@ -288,6 +288,9 @@ pub fn App.paste(edit self, text: Str) {
     has_as_many_visits(before.stops, marked, @study.route.stops)
   }
 
+  // **A paste never sets a table of more than 500 stops to be worked out.**
+  claim before Study.new(pasted) { pasted.stops.size <= 500 }
+
   stops = sheet.parse(text) catch e { return @refuse("Nothing was pasted: {e.explain()}") }
   var changed = @study.route
   changed.replace_stops(stops) catch lock {
