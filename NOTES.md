@@ -57,5 +57,6 @@ None.
 - A line whose name is on the route, spelled exactly alike, is that same stop. Where a name repeats, its first line is its first stop, and so on. Any other line is a new stop, and stops that the sheet leaves out go.
 - Locks and the split's mark follow their stops. The mark is cleared if the sheet changes how many stops have its stop's name, or makes that stop an end.
 - A paste is refused if a line hasn't just three cells, or has a bad name or count. The screen gives the first such line's number, counting skipped lines, and what's wrong with it. A paste with no stops is refused too.
-- A sheet with no bad line is still refused if it changes how many stops have the name of either end of a locked journey, or puts such a journey's stops the other way round. The screen names one such journey, to be unlocked first. It says that the sheet leaves out an end if that name has gone altogether, and otherwise gives the name whose number changed.
+- A sheet with no bad line is refused at once if it has more than 500 stops, and the screen gives both numbers. Skipped lines don't count. Saved routes, and stops added by hand, have no limit.
+- A sheet that passes those checks is still refused if it changes how many stops have the name of either end of a locked journey, or puts such a journey's stops the other way round. The screen names one such journey, to be unlocked first. It says that the sheet leaves out an end if that name has gone altogether, and otherwise gives the name whose number changed.
 - A refused paste adds nothing to undo. One that's taken always does, even if it matches the route, so that the `u` which it offers never takes back an earlier edit.

@@ -16,7 +16,7 @@ For a tour, press `e` to load an example, and Tab to see its journeys. Press Tab
 
 `[131]` was surveyed, and `~75` is an estimate. A plain number is a count, or follows from the counts alone, as the loads and the number who change buses do.
 
-If your counts are in a spreadsheet, copy its three columns (name, On and Off, without their headings) and paste them on Counts. The sheet becomes the route's list of stops, and `u` takes it back until you quit. Stops are recognized by name, so a recount keeps your locks and the split. Nothing changes if a line is bad, or if the sheet leaves out or reverses the stops of a locked journey, and the screen says why. This needs a terminal that marks pastes ("bracketed paste"), as nearly all do. One that doesn't sends the sheet as keys.
+If your counts are in a spreadsheet, copy its three columns (name, On and Off, without their headings) and paste them on Counts. The sheet becomes the route's list of stops, and `u` takes it back until you quit. Stops are recognized by name, so a recount keeps your locks and the split. A sheet can have at most 500 stops, though you can add more by hand. Nothing changes if a line is bad, if there are too many stops, or if the sheet leaves out or reverses the stops of a locked journey, and the screen says why. This needs a terminal that marks pastes ("bracketed paste"), as nearly all do. One that doesn't sends the sheet as keys.
 
 Where a name repeats, as on a ring route, a sheet can't say which visit went or came. So it's refused if it changes how many stops have the name of either end of a locked journey, and the split is cleared if it changes how many have the marked stop's name. Otherwise repeats are matched in order. That has a limit: if one sheet drops a visit and adds another of the same name, a lock or the split can move to a different visit, so check them.
 
@@ -81,12 +81,12 @@ These two are checked each time, by a check that's proved right. If one failed, 
 - Marking a split puts the mark at the selected stop, unless that's an end, or clears it if it's there already. No count or lock changes.
 - Every edit can be undone until you quit, and undo takes back just the last one.
 - A paste is taken whole or not at all, and one undo takes it back. The stops and typed counts become exactly those that were read from the sheet, in order.
-- A paste is refused exactly when it has no stops, has a bad line, changes how many stops have the name of a locked journey's end, or reverses such a journey's stops. Then only the message changes.
+- A paste is refused exactly when it has no stops or more than 500, has a bad line, changes how many stops have the name of a locked journey's end, or reverses such a journey's stops. Then only the message changes. No table is ever worked out for a sheet of more than 500 stops.
 - A paste adds no lock, and keeps each one's figure between the same two stops, whose names are on just as many stops as before. The split's mark follows its stop too. It's cleared if that becomes an end, or its name is now on more or fewer stops. A sheet with the route's own names, in order, moves neither.
 
 Where a name repeats, "the same" means its first stop, its second and so on. So if a sheet drops the first of two Red Forts and adds one at the end, their locks each move along by a visit.
 
-**Only tested:** that a paste arrives whole and only acts on Counts, and reading the sheet: dividing it into lines, skipping blank ones, and reading each name and count.
+**Only tested:** that a paste arrives whole and only acts on Counts, and reading the sheet: dividing it into lines, skipping blank ones, and reading each name and count. Also which reason a refusal gives, and how soon.
 
 ### Splitting
 **Proved:**

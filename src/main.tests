@@ -107,6 +107,15 @@ test "Alt with a command's letter doesn't run it" with scenarios {
   })
 }
 
+test "a route that's too long to paste still opens, and can be added to" with scenarios {
+  with_route(route_of(List.filled(501, (0, 0))), () => {
+    program = start()
+    press(program, "", "All 501 stops")
+    press(program, "aDepot\r", "All 502 stops")
+    expect saved_route().stops.size == 502
+  })
+}
+
 test "Ctrl-C keeps the edits, and isn't a success" with scenarios {
   with_route(route_of([(5, 0), (0, 5)]), () => {
     program = start()

@@ -2,6 +2,9 @@
 import unicode
 import ./route { Count, Name, Stop, max_count, parse_count }
 
+// A longer sheet is likely a mistake, and its table could take minutes to work out.
+const max_stops = 500
+
 const three_cells = "It needs a name, On and Off, separated by tabs."
 const whole_number: Text = "It has to be a whole number from 0 to {max_count}, in digits only."
 
@@ -14,11 +17,15 @@ pub table Problem | message: Text {
 }
 
 // Lines are numbered from 1, including those that are skipped.
-pub type Unreadable = no_stops | bad_line(number: Size, problem: Problem)
+pub type Unreadable =
+  | no_stops
+  | too_many_stops(count: Size)
+  | bad_line(number: Size, problem: Problem)
 
 pub fn Unreadable.explain(self) -> Text {
   match self {
     :no_stops => "the sheet has no stops."
+    :too_many_stops(count) => "the sheet has {count} stops, and {max_stops} is the most."
     :bad_line(number, problem) => "line {number} {problem.message}"
   }
 }
@@ -26,7 +33,7 @@ pub fn Unreadable.explain(self) -> Text {
 pub fn parse(text: Str) -> List<Stop> {
   // **Each line that isn't blank gives one stop,** in the sheet's order.
   spec rows = lines_of(text).filter(line => not is_skipped(line))
-  claim succeeds == (rows.size > 0 and every row in rows { parse_line(row) succeeds })
+  claim succeeds == (0 < rows.size <= 500 and every row in rows { parse_line(row) succeeds })
   claim if succeeds {
     result.size == rows.size and every at, row in rows { result[at] == parse_line(row) }
   }
@@ -38,6 +45,7 @@ pub fn parse(text: Str) -> List<Stop> {
   }
 
   if stops.is_empty() { fail Unreadable.no_stops }
+  if stops.size > max_stops { fail Unreadable.too_many_stops(stops.size) }
   stops
 }
 
