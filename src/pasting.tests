@@ -112,6 +112,7 @@ test "a bad sheet is refused with its reason, and adds nothing to undo" {
     ("→5→0", "line 1 has no name"),
     (" /  / ", "the sheet has no stops."),
     ("", "the sheet has no stops."),
+    ("\u{feff}", "the sheet has no stops."),
   )
 
   var desk = desk_with(four_stops)
@@ -172,6 +173,13 @@ test "a sheet that drops a visit to the marked stop clears the split, and one u 
   expect not desk.press(sheet(ring_less_a_visit)).contains("Split at")
   expect typed(desk) == ring_less_a_visit
   expect desk.press("u").contains("Split at Red Fort (stop 2)") and typed(desk) == ring
+}
+
+test "a byte-order mark before a sheet isn't part of its first name" {
+  var desk = desk_with(four_stops)
+  _ = desk.press("\t{right}12\r\t\t")
+  expect desk.press(sheet("\u{feff}{four_stops}")).contains("Pasted 4 stops.")
+  expect typed(desk) == four_stops and desk.press("\t").contains("1 Ashram 50 ~20 [12] ")
 }
 
 fn numbered_stops(count: Size) -> List<Text> { List.filled_by(count, at => "S{at + 1}→0→0") }
