@@ -63,3 +63,15 @@ test "a sheet reads back as it was written, and its first bad line has the right
   expect parse("{text}A\t1\n\t1\t1\n{text}") fails :bad_line(number, :too_few_cells)
     and number == line_count + 1
 }
+
+// Returns the stops that were read, or what the planner is told instead.
+fn reading_of(text: Str) -> (List<Stop>, Text) {
+  stops = parse(text) catch e { return ([], e.explain()) }
+  (stops, "")
+}
+
+test "however a sheet begins, it reads the same with a byte-order mark before it" {
+  pieces = ["", " ", "\t", "\r", "\n", "A", "5", rows[0]]
+  text = each(pieces) + each(pieces) + each(pieces)
+  expect reading_of("\u{feff}{text}") == reading_of(text)
+}
