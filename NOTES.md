@@ -1,7 +1,7 @@
 # Notes
 
 ## Open questions
-None.
+1. Should a byte-order mark that's already in a saved name be removed? For now saved names are left as they are, so such a name doesn't match the sheet's. If that stop has a lock, a paste is said to leave it out until it's renamed (`r`, Ctrl-U, and the name again), which keeps the lock.
 
 ## Rules that must always hold
 1. Nobody gets off before boarding, or at the stop where they boarded.
@@ -53,7 +53,7 @@ None.
 
 ### Pasting
 - A paste on Counts, with no prompt or help open, replaces the route's stops, wherever the selection was. It's one edit, and selects the first stop's On. Its counts are typed counts, and balancing stays as it was.
-- Each line is a name, On and Off, separated by tabs, and ends in LF, CR or CR LF. Lines of nothing but spaces and tabs are skipped, and so are spaces around a cell, including no-break ones. Names and counts follow the rules for typed ones, but an empty count is 0. Quotes mean nothing special.
+- Each line is a name, On and Off, separated by tabs, and ends in LF, CR or CR LF. Lines of nothing but spaces and tabs are skipped, and so are spaces around a cell, including no-break ones. Names and counts follow the rules for typed ones, but an empty count is 0. Quotes mean nothing special. One byte-order mark (U+FEFF) at the very start of the sheet is skipped.
 - A line whose name is on the route, spelled exactly alike, is that same stop. Where a name repeats, its first line is its first stop, and so on. Any other line is a new stop, and stops that the sheet leaves out go.
 - Locks and the split's mark follow their stops. The mark is cleared if the sheet changes how many stops have its stop's name, or makes that stop an end.
 - A paste is refused if a line hasn't just three cells, or has a bad name or count. The screen gives the first such line's number, counting skipped lines, and what's wrong with it. A paste with no stops is refused too.

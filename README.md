@@ -86,7 +86,7 @@ These two are checked each time, by a check that's proved right. If one failed, 
 
 Where a name repeats, "the same" means its first stop, its second and so on. So if a sheet drops the first of two Red Forts and adds one at the end, their locks each move along by a visit.
 
-**Only tested:** that a paste arrives whole and only acts on Counts, and reading the sheet: dividing it into lines, skipping blank ones, and reading each name and count. Also which reason a refusal gives, and how soon.
+**Only tested:** that a paste arrives whole and only acts on Counts, and reading the sheet: dividing it into lines, skipping blank ones and a byte-order mark, and reading each name and count. Also which reason a refusal gives, and how soon.
 
 ### Splitting
 **Proved:**

@@ -1,7 +1,7 @@
 // Pastes sheets at the interface. In these, → stands for a tab and " / " for the end of a line.
 import ./app { App }
 import ./keyboard { Desk, down, end, escape, open, paste, right }
-import ./route { Route }
+import ./route { Route, Stop }
 
 const four_stops = "Ashram→50→0 / AIIMS→30→20 / Saket→20→30 / Mehrauli→0→50"
 const three_stops = "Ashram→40→0 / Saket→20→10 / Mehrauli→0→50"
@@ -180,6 +180,16 @@ test "a byte-order mark before a sheet isn't part of its first name" {
   _ = desk.press("\t{right}12\r\t\t")
   expect desk.press(sheet("\u{feff}{four_stops}")).contains("Pasted 4 stops.")
   expect typed(desk) == four_stops and desk.press("\t").contains("1 Ashram 50 ~20 [12] ")
+}
+
+test "a name that was saved with a byte-order mark matches the sheet's once it's retyped" {
+  var saved = copy desk_with(four_stops).state.study.route
+  saved.replace_stop(0, Stop { ..saved.stops[0], name: "\u{feff}Ashram" })
+  var desk = open(saved)
+  _ = desk.press("\t{right}12\r\t\t")
+  expect refusal_of(edit desk, "\u{feff}{four_stops}").contains("leaves out")
+  expect desk.press("r\x15Ashram\r" + sheet("\u{feff}{four_stops}")).contains("Pasted 4 stops.")
+  expect desk.press("\t").contains("1 Ashram 50 ~20 [12] ")
 }
 
 fn numbered_stops(count: Size) -> List<Text> { List.filled_by(count, at => "S{at + 1}→0→0") }

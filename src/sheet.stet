@@ -5,6 +5,9 @@ import ./route { Count, Name, Stop, max_count, parse_count }
 // A longer sheet is likely a mistake, and its table could take minutes to work out.
 const max_stops = 500
 
+// Some exports begin with this.
+const byte_order_mark = "\u{feff}"
+
 const three_cells = "It needs a name, On and Off, separated by tabs."
 const whole_number: Text = "It has to be a whole number from 0 to {max_count}, in digits only."
 
@@ -51,7 +54,10 @@ pub fn parse(text: Str) -> List<Stop> {
 
 // `Str.lines` doesn't end a line at a lone CR, which is what most terminals paste.
 fn lines_of(text: Str) -> List<Text> {
-  text.replace("\r\n", "\n").split_in(ascii_set("\r\n")).map(line => "{line}")
+  text.trim_prefix(byte_order_mark)
+    .replace("\r\n", "\n")
+    .split_in(ascii_set("\r\n"))
+    .map(line => "{line}")
 }
 
 fn is_skipped(line: Str) -> Bool { unicode.trim(line).is_empty() }

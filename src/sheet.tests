@@ -29,6 +29,10 @@ expect parse("Ashram\t50\t0\t") fails :bad_line(1, :too_many_cells)
 expect parse(each("", " ", "\u{200b}") + "\t5\t0") fails :bad_line(1, :no_name)
 expect parse(each("", "\n\n", "\r", " \t\t\r\n")) fails :no_stops
 
+// Only one byte-order mark is skipped, and only at the very start.
+expect parse("\u{feff}\u{feff}A\t\t\n\u{feff}B\t\t")
+  == [Stop { name: "\u{feff}A" }, Stop { name: "\u{feff}B" }]
+
 test "a count that couldn't be typed can't be pasted" {
   count = each("-3", "+3", "1.5", "1 2", "\"5\"", "५", "1000000000", "99999999999999999999999")
   expect parse("A\t{count}\t0") fails :bad_line(1, :bad_on)
