@@ -136,10 +136,16 @@ pub fn App.submit(edit self, heading: Heading = :onward) {
   }
 
   @prompt = none
+  @move_on(prompt.question, heading)
+}
+
+fn App.move_on(edit self, answered: Question, heading: Heading) {
+  claim identical(self, App { ..old self, row: @row, side: @side, journey: @journey })
+
   match heading {
     :up => @move(-1, 0)
     :down => @move(1, 0)
-    :onward | :across if prompt.question is :count => @select_next_count()
+    :onward | :across if answered is :count => @select_next_count()
     :across => @move(0, 1)
     :onward => {}
   }
@@ -198,6 +204,7 @@ fn App.replace_stop(edit self, stop: Stop) {
 fn App.add_stop(edit self, at: Size, name: Name) {
   claim @study.route.stops
     == (old @study.route.stops)[..at] + [Stop { name }] + (old @study.route.stops)[at..]
+  claim keeps_locks(old @study.route, @study.route)
 
   @change_route((edit changed) => changed.insert_stop(at, Stop { name }))
   (@row, @side) = (at, :on)
@@ -323,6 +330,7 @@ fn App.lock(edit self, riders: Count) {
   }
 
   claim @study.route.stops == old @study.route.stops, @study.route.split == old @study.route.split
+  claim keeps_locks(old @study.route, @study.route)
 
   journey = @journey
   @change_route((edit changed) => changed.lock(journey, riders)) catch refusal {
