@@ -40,7 +40,7 @@ Esc cancels a prompt or closes the help. Alt with another key does neither, and 
 3. Each fraction is rounded up or down so that every count still matches (src/rounding.stet), and the table is checked (src/journeys.stet).
 4. At a split, riders who pass through the stop have to change buses. Today's buses are shared between the halves by their peak loads, so riders within the busier half wait less, and those within the quieter half wait longer. This assumes that every link takes the same time (src/split.stet).
 
-The observations are in src/route.stet, reading a pasted sheet in src/sheet.stet, the interface's state in src/app.stet, its screens in src/view.stet and src/*_screen.stet, and the files in src/folder.stet. A table for 200 stops takes from 0.05 s to about a second, the longest when most journeys are short, and one for 1,000 from about 3 s to 16 s. Balancing the counts of 200 stops first adds a few hundredths of a second.
+The observations are in src/route.stet, reading a pasted sheet in src/sheet.stet, the interface's state in src/app.stet, its screens in src/view.stet and src/*_screen.stet, and the files in src/folder.stet. A table for 200 stops takes from 0.05 s to about a second, the longest when most journeys are short, and one for 1,000 from about 3 s to 16 s. Balancing the counts of 200 stops first adds a few hundredths of a second. With balancing on, a paste of 500 stops takes from about 1 s to 8 s.
 
 ## What's proved, and what isn't
 The proofs cover the figures that the program works out, and what each edit does to the route. Four things are only tested, for all the rules below:
