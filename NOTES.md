@@ -2,6 +2,8 @@
 
 ## Open questions
 1. Should a byte-order mark that's already in a saved name be removed? For now saved names are left as they are, so such a name doesn't match the sheet's. If that stop has a lock, a paste is said to leave it out until it's renamed (`r`, Ctrl-U, and the name again), which keeps the lock.
+2. Should Esc twice at once count as Alt-Esc? Alt with another key mustn't close a prompt or the help, but most terminals send Alt-Esc as two Escs, and term_ui reports them as that. For now it cancels, as Esc does, and changes no route.
+3. Should Up or Down with Shift or Ctrl enter a number too? For now they do nothing, in a prompt or out of one, so digits typed after them add to the same number.
 
 ## Rules that must always hold
 1. Nobody gets off before boarding, or at the stop where they boarded.
@@ -31,7 +33,6 @@
 - Scaling stops within about a second if it hasn't settled, or after 200 rounds if those take longer. The table still matches every count, and the screen and the CSV file call its estimates rough.
 - On a small screen, a number that doesn't fit is left out, and never cut short. That includes one in a stop's name.
 - On a short screen, the messages get their rows first. The Split screen then keeps the selected stop in sight, and cuts its comparison short.
-- Alt with another key never closes a prompt or the help, or runs a command.
 - Undo goes back as far as the start of this run.
 - A saved comparison is never overwritten. In it, surveyed and estimated riders have separate columns.
 - Only one copy of the program can have a folder open. If route.json isn't valid when it's opened, the program says why, leaves it alone and exits with 1.
