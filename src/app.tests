@@ -255,6 +255,7 @@ test "each key that ends a number enters it and moves as it should, whatever is 
   size: u8,
   rounds: List<(Step, Ending)>,
 ) {
+  set_time_limit(120s)
   inputs = rounds.flat_map(((step, ending)) => [Input.keys(step), Input.twelve(ending)])
   check_against_model(
     invented_route(seed, size % 14, 20, 10),
