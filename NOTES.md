@@ -1,10 +1,5 @@
 # Notes
 
-## Open questions
-1. Should a byte-order mark that's already in a saved name be removed? For now saved names are left as they are, so such a name doesn't match the sheet's. If that stop has a lock, a paste is said to leave it out until it's renamed (`r`, Ctrl-U, and the name again), which keeps the lock.
-2. Should Esc twice at once count as Alt-Esc? Alt with another key mustn't close a prompt or the help, but most terminals send Alt-Esc as two Escs, and term_ui reports them as that. For now it cancels, as Esc does, and changes no route.
-3. Should Up or Down with Shift or Ctrl enter a number too? For now they do nothing, in a prompt or out of one, so digits typed after them add to the same number.
-
 ## Rules that must always hold
 1. Nobody gets off before boarding, or at the stop where they boarded.
 2. An accepted table matches every stop's counts, in whole passengers. With balancing on, those are the balanced counts, and counts that already fit stay as they are.
@@ -30,6 +25,7 @@
 - A stop with a locked journey can't be deleted. The split's mark is cleared if its stop is deleted or becomes an end.
 - A half's change in buses is rounded to a whole percent. A tiny one reads "under 1%". Only a half that nobody rides reads "100% fewer", and one that's nearly empty reads "over 99% fewer".
 - Stop names can repeat, but can't be blank.
+- Up or Down with Shift or Ctrl does nothing, in a prompt or out of one, so digits typed after it add to the same number.
 - Scaling stops within about a second if it hasn't settled, or after 200 rounds if those take longer. The table still matches every count, and the screen and the CSV file call its estimates rough.
 - On a small screen, a number that doesn't fit is left out, and never cut short. That includes one in a stop's name.
 - On a short screen, the messages get their rows first. The Split screen then keeps the selected stop in sight, and cuts its comparison short.
@@ -56,6 +52,7 @@
 - A paste on Counts, with no prompt or help open, replaces the route's stops, wherever the selection was. It's one edit, and selects the first stop's On. Its counts are typed counts, and balancing stays as it was.
 - Each line is a name, On and Off, separated by tabs, and ends in LF, CR or CR LF. Lines of nothing but spaces and tabs are skipped, and so are spaces around a cell, including no-break ones. Names and counts follow the rules for typed ones, but an empty count is 0. Quotes mean nothing special. One byte-order mark (U+FEFF) at the very start of the sheet is skipped.
 - A line whose name is on the route, spelled exactly alike, is that same stop. Where a name repeats, its first line is its first stop, and so on. Any other line is a new stop, and stops that the sheet leaves out go.
+- A name that was saved with a byte-order mark keeps it, and so doesn't match the sheet's until it's retyped.
 - Locks and the split's mark follow their stops. The mark is cleared if the sheet changes how many stops have its stop's name, or makes that stop an end.
 - A paste is refused if a line hasn't just three cells, or has a bad name or count. The screen gives the first such line's number, counting skipped lines, and what's wrong with it. A paste with no stops is refused too.
 - A sheet with no bad line is refused at once if it has more than 500 stops, and the screen gives both numbers. Skipped lines don't count. Saved routes, and stops added by hand, have no limit.
