@@ -1,7 +1,7 @@
 import ./balancing
 import ./drawing { bad }
-import ./fixtures { invented_route, miscounted_route, route_of, with_balancing }
-import ./keyboard { backspace, down, end, escape, open, right }
+import ./fixtures { invented_route, miscounted_route, plain_route, route_of, with_balancing }
+import ./keyboard { backspace, delete, down, end, escape, open, right }
 import ./route { Route }
 
 test "a sheet of counts is typed straight through" {
@@ -33,6 +33,15 @@ test "stops are inserted, renamed and deleted" {
   expect desk.state.study.route.stops.map(stop => stop.name) == ["Depot", "A quay"]
   expect desk.state.row == 1 and not desk.session.has_quit()
   expect desk.press("ddd").contains("Press a to add")
+}
+
+test "d deletes a stop, but the Delete key doesn't" {
+  var desk = open(plain_route())
+  _ = desk.press(down + delete)
+  expect desk.state.study.route == plain_route()
+  screen = desk.press("d").replace("\n", " ")
+  expect screen.contains("Deleted AIIMS. Press u to undo.")
+  expect screen.contains("50 got off at Mehrauli (stop 3), but the bus arrived with 40.")
 }
 
 test "a stop needs a name, and Esc leaves things as they were" {

@@ -15,6 +15,19 @@ pub fn route_of(counts: [(Count, Count)], surveys: [(Size, Size, Count)] = []) -
   built
 }
 
+pub fn with_names(take lettered: Route, names: [Str]) -> Route {
+  var named = lettered
+  for at, name in names { named.replace_stop(at, Stop { ..named.stops[at], name }) }
+  named
+}
+
+// Counts that agree, for a test that needs nothing special. The loads are 50, 60 and 50.
+pub const plain_counts: [(Count, Count); 4] = [(50, 0), (30, 20), (20, 30), (0, 50)]
+
+pub fn plain_route(surveys: [(Size, Size, Count)] = []) -> Route {
+  with_names(route_of(plain_counts, surveys), ["Ashram", "AIIMS", "Saket", "Mehrauli"])
+}
+
 // Visits every route of four stops that has up to 2 riders in each count that may have any, with no
 // lock or with any one or two locks of 0 or 1.
 pub fn each_small_route<E>(visit: fn(Route) fails E) {

@@ -1,5 +1,5 @@
-import ./fixtures { invented_route, miscounted_route, route_of, with_balancing }
-import ./keyboard { Desk, down, end, left, open, right, up, word_at }
+import ./fixtures { invented_route, miscounted_route, plain_route, route_of, with_balancing }
+import ./keyboard { Desk, delete, down, end, left, open, right, up, word_at }
 
 fn open_four_stops(surveys: [(Size, Size, route.Count)] = []) -> Desk {
   var desk = open(route_of([(100, 0), (30, 40), (10, 30), (0, 70)], surveys))
@@ -31,6 +31,15 @@ test "a locked cell can't be typed over until it's unlocked" {
   screen = desk.press("39\r")
   expect screen.contains("That journey is locked.") and screen.contains("100 [40]")
   expect desk.press("d").contains("100 ~40") and desk.press("39\r").contains("100 [39]")
+}
+
+test "the Delete key unlocks a journey as d does, and one u locks it again" {
+  var desk = open(plain_route([(0, 2, 12)]))
+  expect desk.press("\t{right}{delete}").contains("Unlocked the journey that was surveyed at 12.")
+  expect desk.highlights() == ["~15"]
+  expect desk.press("d").contains("That journey isn't locked.")
+  expect not desk.press(left).contains("That journey isn't locked.")
+  expect desk.press("u").contains("1 Ashram 50 ~20 [12] ~18\n")
 }
 
 test "a stop with a locked journey can't be deleted" {

@@ -16,6 +16,9 @@ pub const page_down = "\x1b[6~"
 pub const shift_tab = "\x1b[Z"
 pub const escape = "\x1b"
 pub const backspace = "\x7f"
+pub const delete = "\x1b[3~"
+pub const shift_down = "\x1b[1;2B"
+pub const ctrl_up = "\x1b[1;5A"
 
 // What most terminals send when this key is pressed with Alt.
 pub fn alt(key: Str) -> Text { escape + key }

@@ -5,7 +5,7 @@ import server/scenarios {
   write_file,
 }
 import ./estimate
-import ./fixtures { route_of, with_balancing }
+import ./fixtures { route_of, with_balancing, with_names }
 import ./keyboard { alt, down, end, escape, left, paste, right }
 import ./report
 import ./route { Count, Route }
@@ -305,6 +305,22 @@ test "each comparison gets a file of its own" with scenarios {
     expect read_file("534/comparison-3.csv") is some(csv) and csv.contains("Must change buses,4")
     expect saved_route().split == 2
   })
+}
+
+test "a split with equal halves changes nothing, on the screen or in its file" with scenarios {
+  with_route(
+    with_names(route_of([(10, 0), (10, 10), (0, 10)]), ["Ashram", "AIIMS", "Saket"]),
+    () => {
+      program = start()
+      press(program, "\t\t{down}ms", "Saved the comparison")
+      lines = screen(program).lines().map(line => line.words().list().join(" "))
+      expect lines.has("Same Ashram to AIIMS 10 10 as today")
+      expect lines.has("Same AIIMS to Saket 10 10 as today")
+      expect lines.has("[0] surveyed and ~0 estimated") and not screen(program).contains("led by")
+      expect read_file("534/comparison-1.csv") is some(csv)
+        and csv.lines().has("Ashram (stop 1),AIIMS (stop 2),,10,Same,same wait")
+    },
+  )
 }
 
 test "whatever fails, a comparison is whole or missing, and is there if the screen said so"

@@ -1,6 +1,6 @@
 // What has to hold on every screen, whatever is typed.
 import unicode
-import ./fixtures { invented_route, route_of, with_balancing }
+import ./fixtures { invented_route, plain_route, route_of, with_balancing }
 import ./folder { CantSave }
 import ./keyboard {
   alt, down, end, escape, home, left, open, page_down, page_up, right, shift_tab, up,
@@ -68,6 +68,16 @@ test "an edit always changes the screen, and the mark is always named" (
       none => { expect not screen.contains("Split at") }
     }
   }
+}
+
+test "with one stop, Journeys and Split each say how many they need" {
+  var desk = open(Route.new())
+  _ = desk.press("aDepot\r")
+  before = desk.state.study.route
+  screen = desk.press("\t")
+  expect screen.contains("Add at least two stops under Counts.")
+  expect desk.press("5\r") == screen and desk.state.study.route == before
+  expect desk.press("\t").contains("A route needs at least three stops to be split.")
 }
 
 test "undo goes back through every edit" (seed: u64, size: u8, actions: List<Action>) {
@@ -260,6 +270,13 @@ test "no Alt key changes the route, closes or opens anything, or runs a command"
     // A prompt may lose a word, but nothing is typed into it.
     expect (after.prompt?.answer.size else 0) <= (before.prompt?.answer.size else 0)
   }
+}
+
+test "Esc twice at once is Esc, and not Alt" {
+  var desk = open(plain_route())
+  expect desk.press("{down}r Gate").contains("Name of stop 2: AIIMS Gate")
+  _ = desk.press(escape + escape)
+  expect desk.state.prompt is none and desk.state.study.route == plain_route()
 }
 
 test "in a prompt, Alt keys move and erase by words" {
