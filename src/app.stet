@@ -401,13 +401,8 @@ pub fn App.save_route(edit self, save: fn(Route, [Frozen<Route>]) fails CantSave
 
 // `save` writes the report to a new file, and returns its name.
 pub fn App.save_comparison(edit self, save: fn(Str) -> Text fails io.Error) {
-  :estimated(found) =
-    @study.outcome else return @refuse("Reconcile the counts before you save a comparison.")
-  at = @study.route.split else return @refuse("Mark a split with m before you save a comparison.")
-  name = save(report.comparison_csv(@study.route, found, at)) catch e {
-    return @refuse("The comparison wasn't saved: {e}")
-  }
-
+  csv = report.comparison_csv(@study) catch reason { return @refuse(reason.message) }
+  name = save(csv) catch e { return @refuse("The comparison wasn't saved: {e}") }
   @notice = :done("Saved the comparison as {name}, in the route's folder.")
 }
 

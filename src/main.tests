@@ -4,11 +4,11 @@ import server/scenarios {
   HostProcess, becomes_true, main_host, read_file, remove_file, run_command, start_command, wait,
   write_file,
 }
-import ./estimate
 import ./fixtures { route_of, with_balancing, with_names }
 import ./keyboard { alt, down, end, escape, left, paste, right }
 import ./report
 import ./route { Count, Route }
+import ./study { Study }
 
 const route_path = "534/route.json"
 
@@ -327,7 +327,7 @@ test "whatever fails, a comparison is whole or missing, and is there if the scre
     with scenarios {
   var observed = route_of([(9, 0), (0, 2), (0, 7)])
   observed.mark_split(1)
-  whole = report.comparison_csv(observed, estimate.estimate(observed), 1)
+  whole = report.comparison_csv(Study.new(observed))
   with_route(observed, () => {
     write_file("534/comparison-1.csv", "last week's")
     was_told = simulate(() => {

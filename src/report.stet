@@ -2,10 +2,10 @@
 // still makes sense after the route has been edited.
 import csv
 import ./changes
-import ./estimate { Estimate }
 import ./journeys { JourneyTable }
-import ./route { Journey, Route }
+import ./route { Journey }
 import ./split { Comparison }
+import ./study { Study }
 
 // Excel needs this to read names that aren't in English.
 const byte_order_mark = "\u{feff}"
@@ -15,16 +15,21 @@ const assumption =
 
 const rough_warning = "Scaling didn't settle, so the estimates are rough."
 
-// `found` is for the `typed` route, whose counts may have been balanced.
-pub fn comparison_csv(typed: Route, found: Estimate, at: Size) -> Text {
-  require found.accepted.route.can_split_at(at)
+pub table NotReady | message: Str {
+  no_table         | "Reconcile the counts before you save a comparison."
+  no_split         | "Mark a split with m before you save a comparison."
+}
+
+pub fn comparison_csv(current: Study) -> Text {
+  :estimated(found) = current.outcome else fail NotReady.no_table
+  at = current.route.split else fail NotReady.no_split
 
   comparison = split.compare(found.accepted, at)
   var sheet = csv.Writer.for_people(',')
-  sheet.write_row(["Split at", found.accepted.route.label(at)])
+  sheet.write_row(["Split at", current.route.label(at)])
   sheet.write_row(["Assumption", assumption])
-  if typed.is_balancing {
-    changed = changes.between(typed, found.accepted.route)
+  if current.route.is_balancing {
+    changed = current.changes()
     sheet.write_row(["Counts", changed.explain()])
     if changed.is_large { sheet.write_row(["Warning", changes.large_warning]) }
   }
@@ -32,13 +37,13 @@ pub fn comparison_csv(typed: Route, found: Estimate, at: Size) -> Text {
   if not found.has_settled {
     sheet.write_row([
       "Warning",
-      "{rough_warning} They still match {changes.matched_counts(typed)}.",
+      "{rough_warning} They still match {changes.matched_counts(current.route)}.",
     ])
   }
 
   sections = [
     summary_rows(found.accepted, comparison),
-    stop_rows(typed, found.accepted.route),
+    stop_rows(current),
     journey_rows(found.accepted, comparison),
   ]
 
@@ -66,7 +71,9 @@ fn summary_rows(accepted: JourneyTable, comparison: Comparison) -> List<List<Tex
   rows
 }
 
-fn stop_rows(typed: Route, in_use: Route) -> List<List<Text>> {
+fn stop_rows(current: Study) -> List<List<Text>> {
+  typed = current.route
+  in_use = current.in_use()
   var rows: List<List<Text>> = [["Stop", "Name", "On", "Off", "Load leaving"]]
   if typed.is_balancing { rows[0].extend(["Balanced on", "Balanced off"]) }
   loads = in_use.loads()

@@ -1,10 +1,16 @@
+import ./estimate
 import ./fixtures { invented_route, route_of, with_balancing }
-import ./route { Count, Stop }
-import ./study { Study }
+import ./route { Count, Route, Stop }
+
+fn csv_for_split(typed: Route, at: Size) -> Text {
+  var marked = copy typed
+  marked.mark_split(at)
+  comparison_csv(Study.new(marked))
+}
 
 test "a comparison has the outcome, the counts and every journey" {
   observed = route_of([(120, 0), (10, 90), (5, 15), (0, 30)], [(0, 3, 20)])
-  expect comparison_csv(observed, estimate.estimate(observed), 1).replace("\r\n", "\n") == """
+  expect csv_for_split(observed, 1).replace("\r\n", "\n") == """
     \u{feff}Split at,B (stop 2)
     Assumption,{assumption}
     ,
@@ -33,7 +39,7 @@ test "a comparison has the outcome, the counts and every journey" {
 
 test "a survey of 0 is in the column of surveys, and an estimate of 0 isn't" {
   observed = route_of([(5, 0), (0, 5), (0, 0)], [(0, 2, 0)])
-  sheet = comparison_csv(observed, estimate.estimate(observed), 1)
+  sheet = csv_for_split(observed, 1)
   expect sheet.contains("A (stop 1),C (stop 3),0,,") and sheet.contains("B (stop 2),C (stop 3),,0,")
 }
 
@@ -47,7 +53,7 @@ test "a comparison reads back as the counts and the table" (
   at = 1 + Int(choice) % (n - 2)
   observed = invented_route(seed, n, busiest, 40)
   found = estimate.estimate(observed)
-  rows = csv.rows(comparison_csv(observed, found, at), ',')
+  rows = csv.rows(csv_for_split(observed, at), ',')
   first_stop = (rows.find_where(row => row[0] == "Stop") else panic("it has no stops")) + 1
   first_journey = (rows.find_where(row => row[0] == "From") else panic("it has no journeys")) + 1
   expect rows.size == first_journey + n * (n - 1) / 2
@@ -79,22 +85,19 @@ test "a comparison reads back as the counts and the table" (
 test "a stop's name can't run as a formula or break a row" {
   var observed = route_of([(1, 0), (0, 1)])
   observed.insert_stop(1, Stop { name: "=1+1, लाल क़िला" })
-  expect comparison_csv(observed, estimate.estimate(observed), 1)
-    .contains(`"2","'=1+1, लाल क़िला","0","0","1"`)
+  expect csv_for_split(observed, 1).contains(`"2","'=1+1, लाल क़िला","0","0","1"`)
 }
 
 test "rough estimates come with a warning" {
   big = 999_999_999
   observed = route_of([(big, 0), (big - 1, big - 1), (0, big)])
-  found = estimate.estimate(observed)
-  expect comparison_csv(observed, found, 1)
+  expect csv_for_split(observed, 1)
     .contains("the estimates are rough. They still match every count.")
 }
 
 fn balanced_sheet(counts: [(Count, Count)], surveys: [(Size, Size, Count)] = []) -> Text {
   typed = with_balancing(route_of(counts, surveys))
-  :estimated(found) = Study.new(typed).outcome else panic("no count is too large")
-  csv.rows(comparison_csv(typed, found, 1), ',').map(row => row.join("|")).join("\n")
+  csv.rows(csv_for_split(typed, 1), ',').map(row => row.join("|")).join("\n")
 }
 
 test "a balanced comparison says so, and has both the typed and the balanced counts" {

@@ -1,6 +1,6 @@
 // A route together with what follows from it, so that the two can't get out of step.
 import ./balancing { TooLarge, is_balanced }
-import ./changes { Reading }
+import ./changes { Changes, Reading }
 import ./conflict { Conflict }
 import ./estimate { Estimate }
 import ./evidence { is_true }
@@ -69,6 +69,9 @@ pub fn Study.total(self, side: Side) -> Reading {
     in_use: @in_use().stops.sum(stop => stop.count(side)),
   }
 }
+
+// How far the counts in use are from the typed ones.
+pub fn Study.changes(self) -> Changes { changes.between(@route, @in_use()) }
 
 pub fn Study.conflict(self) -> Conflict? {
   if @outcome is :unreconciled(reason) { reason } else { none }

@@ -113,7 +113,7 @@ fn balancing_line(current: Study, columns: Size) {
     return paragraph("Balancing is on, but {count.explain(current.route)}.", columns, bad)
   }
 
-  changed = changes.between(current.route, current.in_use())
+  changed = current.changes()
   paragraph(changed.explain(), columns, plain)
   if changed.is_large { paragraph("{changes.large_warning}.", columns, warning) }
 }
