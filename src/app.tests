@@ -42,19 +42,19 @@ data Model {
   to: Int = 1,
 }
 
-fn sheet_of(observed: Route, ids: [Int]) -> Sheet {
+fn sheet_of(typed: Route, ids: [Int]) -> Sheet {
   var sheet = Sheet {
     entries: [],
     surveys: Map(),
-    split: observed.split.map(at => ids[at]),
-    is_balancing: observed.is_balancing,
+    split: typed.split.map(at => ids[at]),
+    is_balancing: typed.is_balancing,
   }
 
-  for at, Stop { name, on, off } in observed.stops {
+  for at, Stop { name, on, off } in typed.stops {
     sheet.entries.push(Entry { id: ids[at], name, on, off })
   }
 
-  for journey, riders in observed.surveys {
+  for journey, riders in typed.surveys {
     sheet.surveys[(ids[journey.from], ids[journey.to])] = riders
   }
 
@@ -237,7 +237,7 @@ fn check_against_model(original: Route, inputs: [Input]) {
     }
 
     // This saves only when it's due, as main does.
-    if desk.state.saving is :due { desk.state.save_route((observed, _) => file = observed) }
+    if desk.state.saving is :due { desk.state.save_route((typed, _) => file = typed) }
     expect file == desk.state.study.route and file.stops.size == model.sheet.entries.size
     expect sheet_of(file, model.sheet.ids()) == model.sheet
     expect desk.state.row == model.row and (desk.state.side is :off) == model.is_on_exits

@@ -32,17 +32,17 @@ pub fn Conflict.involves_off(self, at: Size) -> Bool {
   }
 }
 
-pub fn Conflict.explain(self, observed: Route) -> Text {
-  stops = observed.stops
+pub fn Conflict.explain(self, typed: Route) -> Text {
+  stops = typed.stops
   match self {
     :off_before_on(at, aboard) =>
-      "{stops[at].off} got off at {observed.label(at)}, but the bus arrived with {aboard}."
-    :on_at_last_stop(at) => "{stops[at].on} got on at {observed.label(at)}, which is the last stop."
+      "{stops[at].off} got off at {typed.label(at)}, but the bus arrived with {aboard}."
+    :on_at_last_stop(at) => "{stops[at].on} got on at {typed.label(at)}, which is the last stop."
     :totals_differ(on, off) => "In all, {on} got on but {off} got off."
     :surveys_exceed_on(at, surveyed) =>
-      "Locked journeys from {observed.label(at)} add up to {surveyed}, but {stops[at].on} got on."
+      "Locked journeys from {typed.label(at)} add up to {surveyed}, but {stops[at].on} got on."
     :surveys_exceed_off(at, surveyed) =>
-      "Locked journeys to {observed.label(at)} add up to {surveyed}, but {stops[at].off} got off."
+      "Locked journeys to {typed.label(at)} add up to {surveyed}, but {stops[at].off} got off."
     :stranded(stranded) => stranded.explain()
   }
 }

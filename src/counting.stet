@@ -10,41 +10,40 @@ pub spec fn riding_past(riders: [List<Count>], on_before: Int, off_from: Int) ->
 }
 
 pub proof fn riding_past_by_counts(
-  observed: Route,
+  route: Route,
   riders: [List<Count>],
   on_before: Int,
   off_from: Int,
 ) {
-  require fits(observed, riders), 0 <= on_before <= riders.size, 0 <= off_from <= riders.size
+  require fits(route, riders), 0 <= on_before <= riders.size, 0 <= off_from <= riders.size
   require off_from <= on_before + 1
 
   claim riding_past(riders, on_before, off_from)
-    == observed.stops[..on_before].sum(stop => stop.on)
-      - observed.stops[..off_from].sum(stop => stop.off)
+    == route.stops[..on_before].sum(stop => stop.on) - route.stops[..off_from].sum(stop => stop.off)
   claim riding_past(riders, on_before, off_from) >= 0
 
   // Take those who got on early, less those of them who got off early. That's everyone who got off
   // early.
-  rows_add_up(observed, riders, 0, on_before)
-  columns_add_up(observed, riders, off_from)
+  rows_add_up(route, riders, 0, on_before)
+  columns_add_up(route, riders, off_from)
   rows_cut_in_two(riders[..on_before], off_from)
-  later_rows_are_empty(observed, riders, on_before, off_from)
+  later_rows_are_empty(route, riders, on_before, off_from)
 }
 
-pub proof fn rows_add_up(observed: Route, riders: [List<Count>], first: Int, end: Int) {
-  require fits(observed, riders), 0 <= first <= end <= riders.size
+pub proof fn rows_add_up(route: Route, riders: [List<Count>], first: Int, end: Int) {
+  require fits(route, riders), 0 <= first <= end <= riders.size
 
-  claim riders[first..end].sum(row => row.sum()) == observed.stops[first..end].sum(stop => stop.on)
+  claim riders[first..end].sum(row => row.sum()) == route.stops[first..end].sum(stop => stop.on)
 
-  if end > first { rows_add_up(observed, riders, first, end - 1) }
+  if end > first { rows_add_up(route, riders, first, end - 1) }
 }
 
-pub proof fn columns_add_up(observed: Route, riders: [List<Count>], end: Int) {
-  require fits(observed, riders), 0 <= end <= riders.size
+pub proof fn columns_add_up(route: Route, riders: [List<Count>], end: Int) {
+  require fits(route, riders), 0 <= end <= riders.size
 
-  claim riders.sum(row => row[..end].sum()) == observed.stops[..end].sum(stop => stop.off)
+  claim riders.sum(row => row[..end].sum()) == route.stops[..end].sum(stop => stop.off)
 
-  if end > 0 { columns_add_up(observed, riders, end - 1) }
+  if end > 0 { columns_add_up(route, riders, end - 1) }
 }
 
 proof fn rows_cut_in_two(rows: [List<Count>], cut: Int) {
@@ -57,22 +56,19 @@ proof fn rows_cut_in_two(rows: [List<Count>], cut: Int) {
 }
 
 // Nobody who gets on at `first` or later has got off before `end`.
-proof fn later_rows_are_empty(observed: Route, riders: [List<Count>], first: Int, end: Int) {
-  require fits(observed, riders),
-    0 <= first <= riders.size,
-    0 <= end <= riders.size,
-    end <= first + 1
+proof fn later_rows_are_empty(route: Route, riders: [List<Count>], first: Int, end: Int) {
+  require fits(route, riders), 0 <= first <= riders.size, 0 <= end <= riders.size, end <= first + 1
 
   claim riders[first..].sum(row => row[..end].sum()) == 0
 }
 
 // **The load that's shown is the table's.** It's the riders whose journeys use that link.
-pub proof fn load_is_riders_aboard(observed: Route, riders: [List<Count>], at: Size) {
-  require fits(observed, riders), at < riders.size
+pub proof fn load_is_riders_aboard(route: Route, riders: [List<Count>], at: Size) {
+  require fits(route, riders), at < riders.size
 
-  claim observed.loads()[at] == riding_past(riders, at + 1, at + 1)
+  claim route.loads()[at] == riding_past(riders, at + 1, at + 1)
 
-  riding_past_by_counts(observed, riders, at + 1, at + 1)
+  riding_past_by_counts(route, riders, at + 1, at + 1)
 }
 
 // By each stop no more have got off than got on before it, and in the end everyone has.
@@ -83,15 +79,15 @@ pub spec fn counts_agree(stops: [Stop]) -> Bool {
 }
 
 // **Counts that disagree have no table,** so reporting them is never a false alarm.
-pub proof fn only_agreeing_counts_fit(observed: Route, riders: [List<Count>]) {
-  require fits(observed, riders)
+pub proof fn only_agreeing_counts_fit(route: Route, riders: [List<Count>]) {
+  require fits(route, riders)
 
-  claim counts_agree(observed.stops)
+  claim counts_agree(route.stops)
 
-  riding_past_by_counts(observed, riders, riders.size, riders.size)
+  riding_past_by_counts(route, riders, riders.size, riders.size)
   prove every at in 0..riders.size {
-    observed.stops[..at + 1].sum(stop => stop.off) <= observed.stops[..at].sum(stop => stop.on)
+    route.stops[..at + 1].sum(stop => stop.off) <= route.stops[..at].sum(stop => stop.on)
   } by {
-    riding_past_by_counts(observed, riders, at, at + 1)
+    riding_past_by_counts(route, riders, at, at + 1)
   }
 }

@@ -58,18 +58,18 @@ test "a long route scrolls to the selection" {
 }
 
 test "wherever the list has scrolled to, each stop has its own counts and load" {
-  observed = invented_route(1, 40, 900, 0)
-  var desk = open(observed)
+  typed = invented_route(1, 40, 900, 0)
+  var desk = open(typed)
   is_on_exits = each(false, true)
   if is_on_exits { _ = desk.press(right) }
-  for selected, stop in observed.stops {
+  for selected, stop in typed.stops {
     screen = desk.press("")
     for line in screen.lines() {
       words = line.words().list()
       at = (words.first()?.to_int() else continue) - 1
-      shown = observed.stops[at]
+      shown = typed.stops[at]
       expect words[1..4].join(" ") == "{shown.name} {shown.on} {shown.off}"
-      load = observed.stops[..=at].sum(each => each.on - each.off)
+      load = typed.stops[..=at].sum(each => each.on - each.off)
       expect if at == 39 { words.size == 4 } else { words[4] == "{load}" }
     }
 
@@ -122,9 +122,9 @@ test "a narrow screen never shows part of a number" {
 
 test "a number in a long name isn't cut short, in Hindi or with a separator" {
   (number, start) = each(("४५६७८९", "४"), ("86,754", "86"), ("86.754", "86"))
-  var observed = route_of([(7, 0), (0, 7)])
-  observed.replace_stop(1, route.Stop { ..observed.stops[1], name: "Noida City, Sector {number}" })
-  var desk = open(observed)
+  var typed = route_of([(7, 0), (0, 7)])
+  typed.replace_stop(1, route.Stop { ..typed.stops[1], name: "Noida City, Sector {number}" })
+  var desk = open(typed)
   expect not desk.press("").contains(start)
 }
 

@@ -84,15 +84,15 @@ pub fn paragraph(text: Str, columns: Size, style: Style) {
 pub fn put_stop(
   edit frame: Frame,
   row: Int,
-  observed: Route,
+  route: Route,
   at: Size,
   name_width: Size,
   style: Style,
 ) {
-  number_end = widest([observed.stops.size])
+  number_end = widest([route.stops.size])
   put_right(edit frame, number_end, row, "{at + 1}", muted)
-  if observed.split == at { frame.put(number_end, row, "◆", crossing) }
-  put_left(edit frame, number_end + 1, row, shorten(observed.stops[at].name, name_width), style)
+  if route.split == at { frame.put(number_end, row, "◆", crossing) }
+  put_left(edit frame, number_end + 1, row, shorten(route.stops[at].name, name_width), style)
 }
 
 // Returns the items to draw, as a first and an end, so that the selected one is near the middle.

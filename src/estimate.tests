@@ -3,21 +3,21 @@ import ./route { Journey, max_count }
 
 test "a worked example" {
   // A third of those aboard get off at C: 20 of A's 60, and 10 of B's 30.
-  observed = route_of([(100, 0), (30, 40), (10, 30), (0, 70)])
-  expect estimate(observed).accepted.riders
+  typed = route_of([(100, 0), (30, 40), (10, 30), (0, 70)])
+  expect estimate(typed).accepted.riders
     == [[0, 40, 20, 40], [0, 0, 10, 20], [0, 0, 0, 10], [0, 0, 0, 0]]
 }
 
 test "a lock moves the estimates around it" {
-  observed = route_of([(100, 0), (30, 40), (10, 30), (0, 70)], [(0, 3, 55)])
-  expect estimate(observed).accepted.riders
+  typed = route_of([(100, 0), (30, 40), (10, 30), (0, 70)], [(0, 3, 55)])
+  expect estimate(typed).accepted.riders
     == [[0, 40, 5, 55], [0, 0, 25, 5], [0, 0, 0, 10], [0, 0, 0, 0]]
 }
 
 test "every small route gets one of the tables that a full search finds, if there are any" {
-  each_small_route(observed => {
-    tables = fitting_tables(observed)
-    found = estimate(observed) catch _ {
+  each_small_route(typed => {
+    tables = fitting_tables(typed)
+    found = estimate(typed) catch _ {
       expect tables.is_empty()
       return
     }
@@ -36,14 +36,14 @@ test "counts from real journeys always get a table" (
 }
 
 test "locking an estimate never makes a conflict" (seed: u64, choices: List<(u8, u8)>) {
-  var observed = invented_route(seed, 8, 20, 10)
+  var typed = invented_route(seed, 8, 20, 10)
   for (from, to) in choices.first_items(12) {
-    riders = estimate(observed).accepted.riders
+    riders = estimate(typed).accepted.riders
     journey = Journey { from: from % 8, to: to % 8 }
-    observed.lock(journey, riders[journey.from][journey.to]) catch _ { continue }
+    typed.lock(journey, riders[journey.from][journey.to]) catch _ { continue }
   }
 
-  expect estimate(observed) succeeds
+  expect estimate(typed) succeeds
 }
 
 test "the largest counts get a table, even if scaling can't settle" {
@@ -59,27 +59,27 @@ test "the largest counts get a table, even if scaling can't settle" {
 }
 
 test "a wrong survey gets a table, or a report that's true" (seed: u64, locks: List<(u8, u8, u8)>) {
-  var observed = invented_route(seed, 7, 8, 30)
+  var typed = invented_route(seed, 7, 8, 30)
   for (from, to, riders) in locks.first_items(6) {
-    observed.lock(Journey { from: from % 7, to: to % 7 }, riders % 4) catch _ { continue }
+    typed.lock(Journey { from: from % 7, to: to % 7 }, riders % 4) catch _ { continue }
   }
 
   surveyed_from = List.filled_by(
     7,
-    at => observed.surveys
+    at => typed.surveys
       .map((journey, riders) => if journey.from == at { Int(riders) } else { 0 })
       .sum(),
   )
   surveyed_to = List.filled_by(
     7,
-    at => observed.surveys
+    at => typed.surveys
       .map((journey, riders) => if journey.to == at { Int(riders) } else { 0 })
       .sum(),
   )
-  left_on = List.filled_by(7, at => observed.stops[at].on - surveyed_from[at])
-  left_off = List.filled_by(7, at => observed.stops[at].off - surveyed_to[at])
+  left_on = List.filled_by(7, at => typed.stops[at].on - surveyed_from[at])
+  left_off = List.filled_by(7, at => typed.stops[at].off - surveyed_to[at])
 
-  _ = estimate(observed) catch found {
+  _ = estimate(typed) catch found {
     match found {
       :surveys_exceed_on(at, surveyed) => {
         expect surveyed == surveyed_from[at] and left_on[at] < 0
@@ -92,9 +92,8 @@ test "a wrong survey gets a table, or a report that's true" (seed: u64, locks: L
         expect stranded.room == stranded.exits.sum(at => left_off[at])
           and stranded.room < stranded.riders
         for to in 0..7 {
-          is_reachable = stranded.origins.any(
-            from => from < to and not observed.surveys.has(Journey { from, to })
-          )
+          is_reachable =
+            stranded.origins.any(from => from < to and not typed.surveys.has(Journey { from, to }))
           expect stranded.exits.has(to) == (is_reachable and left_off[to] > 0)
         }
       }

@@ -56,10 +56,10 @@ pub fn each_small_route<E>(visit: fn(Route) fails E) {
 }
 
 // Returns the tables that fit a route, by trying every later exit for every rider.
-pub fn fitting_tables(observed: Route) -> List<List<List<Int>>> {
-  n = observed.stops.size
+pub fn fitting_tables(typed: Route) -> List<List<List<Int>>> {
+  n = typed.stops.size
   var tables: List<List<List<Int>>> = [List.filled(n, List.filled(n, 0))]
-  for from, stop in observed.stops {
+  for from, stop in typed.stops {
     for _ in 0..stop.on {
       var longer = List<List<List<Int>>>()
       for riders in tables {
@@ -74,11 +74,11 @@ pub fn fitting_tables(observed: Route) -> List<List<List<Int>>> {
     }
   }
 
-  for to, stop in observed.stops {
+  for to, stop in typed.stops {
     tables.retain(riders => riders.sum(row => row[to]) == stop.off)
   }
 
-  for journey, surveyed in observed.surveys {
+  for journey, surveyed in typed.surveys {
     tables.retain(riders => riders[journey.from][journey.to] == surveyed)
   }
 

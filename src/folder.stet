@@ -43,7 +43,7 @@ pub fn load_route(folder: Path) -> Route {
 
 // Only replaces a file that has one of the `expected` routes. The lock doesn't stop the planner
 // from editing the file, or from renaming the folder and giving its name to another.
-pub fn save_route(folder: Path, observed: Route, expected: [Frozen<Route>]) {
+pub fn save_route(folder: Path, typed: Route, expected: [Frozen<Route>]) {
   claim if succeeds { io.update returned _ }
   claim never uses files except [io.update]
 
@@ -52,7 +52,7 @@ pub fn save_route(folder: Path, observed: Route, expected: [Frozen<Route>]) {
       fail CantSave { reason: "route.json was changed outside this window" }
     }
 
-    route_file.encode(observed).into_bytes()
+    route_file.encode(typed).into_bytes()
   }) catch io.Error(e) {
     fail CantSave { reason: "{e}" }
   }

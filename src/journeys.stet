@@ -2,12 +2,13 @@
 // estimator can be as clever as it likes.
 import ./route { Count, Journey, Route }
 
-// `riders[from][to]` is how many got on at one stop and off at the other.
+// `riders[from][to]` is how many got on at one stop and off at the other. `route` has the counts
+// that the table matches, which may be balanced ones.
 pub type JourneyTable { pub readonly route: Route, pub readonly riders: List<List<Count>> }
   claim fits(@route, @riders)
 
-pub spec fn fits(observed: Route, riders: [List<Count>]) -> Bool {
-  n = observed.stops.size
+pub spec fn fits(route: Route, riders: [List<Count>]) -> Bool {
+  n = route.stops.size
   riders.size == n
     and (every row in riders { row.size == n })
     // **Nobody gets off before boarding,** or where they boarded.
@@ -15,32 +16,32 @@ pub spec fn fits(observed: Route, riders: [List<Count>]) -> Bool {
       every to in 0..=from { riders[from][to] == 0 }
     })
     // **Every stop's counts are matched.**
-    and (every at in 0..n { riders[at].sum() == observed.stops[at].on })
-    and (every at in 0..n { riders.sum(row => row[at]) == observed.stops[at].off })
+    and (every at in 0..n { riders[at].sum() == route.stops[at].on })
+    and (every at in 0..n { riders.sum(row => row[at]) == route.stops[at].off })
     // **Locked cells never change.**
-    and (every journey, surveyed in observed.surveys {
+    and (every journey, surveyed in route.surveys {
       journey.from < n and journey.to < n and riders[journey.from][journey.to] == surveyed
     })
 }
 
-pub fn accept(take observed: Route, take riders: List<List<Count>>) -> JourneyTable? {
-  claim (result is not none) == fits(observed, riders)
+pub fn accept(take route: Route, take riders: List<List<Count>>) -> JourneyTable? {
+  claim (result is not none) == fits(route, riders)
   claim if result is some(accepted) {
-    identical(accepted.route, observed) and accepted.riders == riders
+    identical(accepted.route, route) and accepted.riders == riders
   }
 
-  n = observed.stops.size
+  n = route.stops.size
   if riders.size != n or riders.any(row => row.size != n) { return none }
-  for at, stop in observed.stops {
+  for at, stop in route.stops {
     if riders[at][..=at].any(count => count != 0) { return none }
     if riders[at].sum() != stop.on or riders.sum(row => row[at]) != stop.off { return none }
   }
 
-  if observed.surveys.any((journey, surveyed) => riders[journey.from][journey.to] != surveyed) {
+  if route.surveys.any((journey, surveyed) => riders[journey.from][journey.to] != surveyed) {
     return none
   }
 
-  JourneyTable { route: observed, riders }
+  JourneyTable { route, riders }
 }
 
 // A number of riders, and how it's known.

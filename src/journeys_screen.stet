@@ -25,17 +25,17 @@ pub fn handle_keys(edit state: App) {
 
 pub fn draw(edit frame: Frame, state: App) {
   current = state.study
-  observed = current.in_use()
-  stops = observed.stops
+  in_use = current.in_use()
+  stops = in_use.stops
   if stops.size < 2 {
     return frame.put(0, 0, "Add at least two stops under Counts.", plain)
   }
 
   // No cell is wider than a count or a survey, and a survey has brackets.
-  loads = observed.loads()
+  loads = in_use.loads()
   digits = widest(
     stops.map(stop => Int(max(stop.on, stop.off)))
-      + observed.surveys.map((_, riders) => Int(riders))
+      + in_use.surveys.map((_, riders) => Int(riders))
       + loads
   )
   width = max(digits + 3, 6)
@@ -58,7 +58,7 @@ pub fn draw(edit frame: Frame, state: App) {
 
   for from in top..bottom {
     y = header_rows + from - top
-    put_stop(edit frame, y, observed, from, name_width, heading(from == state.journey.from))
+    put_stop(edit frame, y, in_use, from, name_width, heading(from == state.journey.from))
     put_count(edit frame, on_end - 1, y, current, from, :on)
   }
 

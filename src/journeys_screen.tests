@@ -144,14 +144,14 @@ fn expect_true_table(edit desk: Desk) {
 type Counts = agreeing | conflicting | balanced
 
 test "wherever the table has scrolled to, every figure is under its own stops" {
-  var observed = invented_route(1, 22, 900, 20)
+  var typed = invented_route(1, 22, 900, 20)
   match each(Counts.all) {
     :agreeing => {}
-    :conflicting => observed.replace_stop(0, route.Stop { ..observed.stops[0], off: 1 })
-    :balanced => observed = with_balancing(miscounted_route(observed, 1, 90))
+    :conflicting => typed.replace_stop(0, route.Stop { ..typed.stops[0], off: 1 })
+    :balanced => typed = with_balancing(miscounted_route(typed, 1, 90))
   }
 
-  var desk = open(observed, each((80, 20), (64, 16)))
+  var desk = open(typed, each((80, 20), (64, 16)))
   _ = desk.press("\t")
   for from in 0..21 {
     for to in from + 1..22 {

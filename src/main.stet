@@ -50,7 +50,7 @@ fn save(path: Path, edit state: App) {
   // **The route only counts as saved once it has been written.**
   claim if state.saving is :saved { folder.save_route returned _ }
 
-  state.save_route((observed, expected) => folder.save_route(path, observed, expected))
+  state.save_route((typed, expected) => folder.save_route(path, typed, expected))
 }
 
 // Takes over the terminal, runs the view until it ends, and then puts the terminal back.

@@ -12,9 +12,9 @@ import ./study { Study }
 
 const route_path = "534/route.json"
 
-fn with_route(observed: Route, story: fn()) {
+fn with_route(typed: Route, story: fn()) {
   scenarios.run(main, autostart: false, () => {
-    write_file(route_path, route_file.encode(observed))
+    write_file(route_path, route_file.encode(typed))
     story()
   })
 }
@@ -325,10 +325,10 @@ test "a split with equal halves changes nothing, on the screen or in its file" w
 
 test "whatever fails, a comparison is whole or missing, and is there if the screen said so"
     with scenarios {
-  var observed = route_of([(9, 0), (0, 2), (0, 7)])
-  observed.mark_split(1)
-  whole = report.comparison_csv(Study.new(observed))
-  with_route(observed, () => {
+  var typed = route_of([(9, 0), (0, 2), (0, 7)])
+  typed.mark_split(1)
+  whole = report.comparison_csv(Study.new(typed))
+  with_route(typed, () => {
     write_file("534/comparison-1.csv", "last week's")
     was_told = simulate(() => {
       program = start_command("534", has_terminal: true)
@@ -345,7 +345,7 @@ test "whatever fails, a comparison is whole or missing, and is there if the scre
 
     saved = read_file("534/comparison-2.csv")
     expect saved == whole or (saved is none and not was_told)
-    expect read_file("534/comparison-1.csv") == "last week's" and saved_route() == observed
+    expect read_file("534/comparison-1.csv") == "last week's" and saved_route() == typed
   })
 }
 

@@ -12,18 +12,18 @@ pub data Remainder { on: List<Count>, off: List<Count>, journeys: List<Journey> 
 
 // Fails with the first Conflict that it finds. Otherwise, each journey in the result has riders in
 // some table that fits. Scaling needs that, since it would only creep toward a cell that must be 0.
-pub fn reconcile(observed: Route) -> Remainder {
+pub fn reconcile(route: Route) -> Remainder {
   // **What's reported is true,** so no table fits.
-  claim if fails report { is_true(report, observed) }
+  claim if fails report { is_true(report, route) }
 
-  if count_conflict(observed) is some(found) { fail found }
+  if count_conflict(route) is some(found) { fail found }
 
-  var remainder = subtract_surveys(observed)
+  var remainder = subtract_surveys(route)
   flow = place_riders(remainder)
   if flow.total < remainder.on.sum() {
     // The stops on the source's side of the minimum cut have more boardings than exits. The flow
     // isn't proved, so that's checked.
-    stranded = strand(observed, remainder, flow.is_source_side)
+    stranded = strand(route, remainder, flow.is_source_side)
     if stranded.riders <= stranded.room {
       panic("a minimum cut's origins had room for their riders")
     }
@@ -36,11 +36,11 @@ pub fn reconcile(observed: Route) -> Remainder {
 }
 
 // Looks for what's wrong with the counts themselves, whatever the surveys say.
-fn count_conflict(observed: Route) -> Conflict? {
-  claim (result is none) == counts_agree(observed.stops)
-  claim if result is some(report) { is_true(report, observed) }
+fn count_conflict(route: Route) -> Conflict? {
+  claim (result is none) == counts_agree(route.stops)
+  claim if result is some(report) { is_true(report, route) }
 
-  stops = observed.stops
+  stops = route.stops
   var on = 0, off = 0
   for at, stop in stops {
     invariant on == stops[..at].sum(each => each.on), off == stops[..at].sum(each => each.off)
@@ -58,50 +58,50 @@ fn count_conflict(observed: Route) -> Conflict? {
   none
 }
 
-spec fn leaves_out_surveys(remainder: Remainder, observed: Route, end: Int) -> Bool {
+spec fn leaves_out_surveys(remainder: Remainder, route: Route, end: Int) -> Bool {
   remainder.on.size == end and remainder.off.size == end and every at in 0..end {
-    remainder.on[at] == other_on(observed, at) and remainder.off[at] == other_off(observed, at)
+    remainder.on[at] == other_on(route, at) and remainder.off[at] == other_off(route, at)
   }
 }
 
 // Returns the surveyed riders who got on at a stop, and those who got off there.
-pub fn surveyed_at(observed: Route, at: Size) -> (Int, Int) {
-  require at < observed.stops.size
+pub fn surveyed_at(route: Route, at: Size) -> (Int, Int) {
+  require at < route.stops.size
 
-  claim result.0 == locked_from(observed, at), result.1 == locked_to(observed, at)
+  claim result.0 == locked_from(route, at), result.1 == locked_to(route, at)
 
   var on = 0, off = 0
-  for other in 0..observed.stops.size {
-    invariant on == range_list(0, other).sum(to => locked(observed, at, to))
-    invariant off == range_list(0, other).sum(from => locked(observed, from, at))
+  for other in 0..route.stops.size {
+    invariant on == range_list(0, other).sum(to => locked(route, at, to))
+    invariant off == range_list(0, other).sum(from => locked(route, from, at))
 
     if other > at {
-      on += observed.surveys.get(Journey { from: at, to: other }) else 0
+      on += route.surveys.get(Journey { from: at, to: other }) else 0
     }
 
     if other < at {
-      off += observed.surveys.get(Journey { from: other, to: at }) else 0
+      off += route.surveys.get(Journey { from: other, to: at }) else 0
     }
   }
 
   (on, off)
 }
 
-fn subtract_surveys(observed: Route) -> Remainder {
-  claim if fails report { is_true(report, observed) }
-  claim if succeeds { leaves_out_surveys(result, observed, observed.stops.size) }
+fn subtract_surveys(route: Route) -> Remainder {
+  claim if fails report { is_true(report, route) }
+  claim if succeeds { leaves_out_surveys(result, route, route.stops.size) }
 
-  n = observed.stops.size
+  n = route.stops.size
   var remainder = Remainder { on: [], off: [], journeys: [] }
-  for at, stop in observed.stops {
-    (surveyed_on, surveyed_off) = surveyed_at(observed, at)
+  for at, stop in route.stops {
+    (surveyed_on, surveyed_off) = surveyed_at(route, at)
     if surveyed_on > stop.on { fail Conflict.surveys_exceed_on(at, surveyed_on) }
     if surveyed_off > stop.off { fail Conflict.surveys_exceed_off(at, surveyed_off) }
     remainder.on.push(stop.on - surveyed_on)
     remainder.off.push(stop.off - surveyed_off)
     for to in at + 1..n {
       journey = Journey { from: at, to }
-      if not observed.surveys.has(journey) { remainder.journeys.push(journey) }
+      if not route.surveys.has(journey) { remainder.journeys.push(journey) }
     }
   }
 
@@ -125,16 +125,16 @@ fn place_riders(remainder: Remainder) -> Flow {
 }
 
 // Counts the riders at the chosen origins, and the room at every exit that they can reach.
-fn strand(observed: Route, remainder: Remainder, is_origin: [Bool]) -> Stranded {
-  proved require leaves_out_surveys(remainder, observed, observed.stops.size)
+fn strand(route: Route, remainder: Remainder, is_origin: [Bool]) -> Stranded {
+  proved require leaves_out_surveys(remainder, route, route.stops.size)
 
-  claim describes(result, observed)
+  claim describes(result, route)
 
-  positions = List.filled_by(observed.stops.size, at => Size(at))
+  positions = List.filled_by(route.stops.size, at => Size(at))
   origins = positions.filter(at => is_origin[at])
   exits = positions.filter(to => {
     remainder.off[to] > 0
-      and origins.any(from => from < to and not observed.surveys.has(Journey { from, to }))
+      and origins.any(from => from < to and not route.surveys.has(Journey { from, to }))
   })
 
   Stranded {

@@ -1,8 +1,8 @@
 import ./fixtures { each_small_route, fitting_tables, route_of }
 
 fn report(counts: [(Count, Count)], surveys: [(Size, Size, Count)] = []) -> Text {
-  observed = route_of(counts, surveys)
-  _ = reconcile(observed) catch found { return found.explain(observed) }
+  typed = route_of(counts, surveys)
+  _ = reconcile(typed) catch found { return found.explain(typed) }
   "reconciled"
 }
 
@@ -29,9 +29,9 @@ test "a route with no stops or no riders is reconciled" {
 }
 
 test "on every small route, the verdict and the usable journeys agree with a full search" {
-  each_small_route(observed => {
-    tables = fitting_tables(observed)
-    remainder = reconcile(observed) catch found {
+  each_small_route(typed => {
+    tables = fitting_tables(typed)
+    remainder = reconcile(typed) catch found {
       expect tables.is_empty()
       if found is :stranded(stranded) { expect stranded.riders > stranded.room }
       return
@@ -41,7 +41,7 @@ test "on every small route, the verdict and the usable journeys agree with a ful
     for from in 0..4 {
       for to in 0..4 {
         journey = Journey { from, to }
-        is_usable = not observed.surveys.has(journey) and tables.any(riders => riders[from][to] > 0)
+        is_usable = not typed.surveys.has(journey) and tables.any(riders => riders[from][to] > 0)
         expect remainder.journeys.has(journey) == is_usable
       }
     }

@@ -56,14 +56,14 @@ pub fn comparison_csv(current: Study) -> Text {
 }
 
 fn summary_rows(accepted: JourneyTable, comparison: Comparison) -> List<List<Text>> {
-  observed = accepted.route
+  in_use = accepted.route
   var rows: List<List<Text>> = [
     ["Outcome", "Who", "Riders", "Peak load", "Buses"],
     ["Today", "The whole route", "{comparison.riders}", "{comparison.peak()}"],
   ]
 
   for half in [comparison.before, comparison.after] {
-    who = "Within {observed.label(half.first)} to {observed.label(half.last)}"
+    who = "Within {in_use.label(half.first)} to {in_use.label(half.last)}"
     rows.push([half.effect.verdict, who, "{half.riders}", "{half.peak}", half.service_text()])
   }
 
@@ -119,10 +119,10 @@ fn journey_row(accepted: JourneyTable, comparison: Comparison, journey: Journey)
     :estimated(riders) => ("", "{riders}")
   }
 
-  (observed, effect) = (accepted.route, comparison.effect_on(journey))
+  (in_use, effect) = (accepted.route, comparison.effect_on(journey))
   [
-    observed.label(journey.from),
-    observed.label(journey.to),
+    in_use.label(journey.from),
+    in_use.label(journey.to),
     surveyed,
     estimated,
     effect.verdict,

@@ -9,8 +9,8 @@ fn csv_for_split(typed: Route, at: Size) -> Text {
 }
 
 test "a comparison has the outcome, the counts and every journey" {
-  observed = route_of([(120, 0), (10, 90), (5, 15), (0, 30)], [(0, 3, 20)])
-  expect csv_for_split(observed, 1).replace("\r\n", "\n") == """
+  typed = route_of([(120, 0), (10, 90), (5, 15), (0, 30)], [(0, 3, 20)])
+  expect csv_for_split(typed, 1).replace("\r\n", "\n") == """
     \u{feff}Split at,B (stop 2)
     Assumption,{assumption}
     ,
@@ -38,8 +38,8 @@ test "a comparison has the outcome, the counts and every journey" {
 }
 
 test "a survey of 0 is in the column of surveys, and an estimate of 0 isn't" {
-  observed = route_of([(5, 0), (0, 5), (0, 0)], [(0, 2, 0)])
-  sheet = csv_for_split(observed, 1)
+  typed = route_of([(5, 0), (0, 5), (0, 0)], [(0, 2, 0)])
+  sheet = csv_for_split(typed, 1)
   expect sheet.contains("A (stop 1),C (stop 3),0,,") and sheet.contains("B (stop 2),C (stop 3),,0,")
 }
 
@@ -51,9 +51,9 @@ test "a comparison reads back as the counts and the table" (
 ) {
   n = 3 + Int(size) % 10
   at = 1 + Int(choice) % (n - 2)
-  observed = invented_route(seed, n, busiest, 40)
-  found = estimate.estimate(observed)
-  rows = csv.rows(csv_for_split(observed, at), ',')
+  typed = invented_route(seed, n, busiest, 40)
+  found = estimate.estimate(typed)
+  rows = csv.rows(csv_for_split(typed, at), ',')
   first_stop = (rows.find_where(row => row[0] == "Stop") else panic("it has no stops")) + 1
   first_journey = (rows.find_where(row => row[0] == "From") else panic("it has no journeys")) + 1
   expect rows.size == first_journey + n * (n - 1) / 2
@@ -61,7 +61,7 @@ test "a comparison reads back as the counts and the table" (
   // The summary's rows for the two halves come just before those who change, a gap and a heading.
   (before, after) = (rows[first_stop - 5], rows[first_stop - 4])
   var next = first_journey, aboard = 0
-  for from, stop in observed.stops {
+  for from, stop in typed.stops {
     aboard += stop.on - stop.off
     expect rows[first_stop + from]
       == ["{from + 1}", stop.name, "{stop.on}", "{stop.off}", "{aboard}"]
@@ -69,7 +69,7 @@ test "a comparison reads back as the counts and the table" (
       row = rows[next]
       next += 1
       expect row[0].ends_with("(stop {from + 1})") and row[1].ends_with("(stop {to + 1})")
-      match observed.surveys.get(Journey { from, to }) {
+      match typed.surveys.get(Journey { from, to }) {
         some(locked) => { expect row[2] == "{locked}" and row[3] == "" }
         none => {
           expect row[2] == "" and row[3] == "{found.accepted.riders[from][to]}"
@@ -83,16 +83,15 @@ test "a comparison reads back as the counts and the table" (
 }
 
 test "a stop's name can't run as a formula or break a row" {
-  var observed = route_of([(1, 0), (0, 1)])
-  observed.insert_stop(1, Stop { name: "=1+1, लाल क़िला" })
-  expect csv_for_split(observed, 1).contains(`"2","'=1+1, लाल क़िला","0","0","1"`)
+  var typed = route_of([(1, 0), (0, 1)])
+  typed.insert_stop(1, Stop { name: "=1+1, लाल क़िला" })
+  expect csv_for_split(typed, 1).contains(`"2","'=1+1, लाल क़िला","0","0","1"`)
 }
 
 test "rough estimates come with a warning" {
   big = 999_999_999
-  observed = route_of([(big, 0), (big - 1, big - 1), (0, big)])
-  expect csv_for_split(observed, 1)
-    .contains("the estimates are rough. They still match every count.")
+  typed = route_of([(big, 0), (big - 1, big - 1), (0, big)])
+  expect csv_for_split(typed, 1).contains("the estimates are rough. They still match every count.")
 }
 
 fn balanced_sheet(counts: [(Count, Count)], surveys: [(Size, Size, Count)] = []) -> Text {

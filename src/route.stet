@@ -1,4 +1,8 @@
-// What the planner has observed on one direction of a route. Nothing here is estimated.
+// The stops, counts and surveys of one direction of a route. Nothing here is estimated.
+//
+// A Route is called `typed` if it has the planner's own counts, `balanced` if it's balancing's
+// copy, and `in_use` if it's whichever of those the screens show. Code that suits either calls it
+// `route`.
 import ./same_stops { has_journey, has_locks_of, has_same_names, has_split_of, is_same_stop }
 
 // A number of passengers. Nine digits fit the 32-bit capacities of the flow solver.
@@ -30,7 +34,7 @@ pub type Route {
   pub readonly surveys: Map<Journey, Count> = Map(),
   // The stop where the planner is thinking of splitting the route.
   pub readonly split: Size? = none,
-  // Whether to balance counts that don't agree. `stops` has them as they were typed, either way.
+  // Whether to balance counts that don't agree. That's done on a copy of the route.
   pub readonly is_balancing: Bool = false,
 }
   // **Surveys go forward.** A surveyed journey ends at a later stop of the route.
@@ -194,15 +198,15 @@ fn unmatched(before: [Stop], journey: Journey, after: [Stop]) -> LostLock {
 
 fn visits(stops: [Stop], name: Str) -> Int { stops.count(stop => stop.name == name) }
 
-pub fn LostLock.explain(self, observed: Route) -> Text {
+pub fn LostLock.explain(self, typed: Route) -> Text {
   (journey, problem): (Journey, Text) = match self {
-    :left_out(locked, stop) => (locked, "leaves out {observed.label(stop)}")
+    :left_out(locked, stop) => (locked, "leaves out {typed.label(stop)}")
     :visits_changed(locked, stop) =>
-      (locked, "changes how many stops are named {observed.stops[stop].name}")
+      (locked, "changes how many stops are named {typed.stops[stop].name}")
     :reversed(locked) => (locked, "has those stops the other way round")
   }
 
-  "the journey from {observed.label(journey.from)} to {observed.label(journey.to)} is locked, "
+  "the journey from {typed.label(journey.from)} to {typed.label(journey.to)} is locked, "
     + "and the sheet {problem}. Unlock it first."
 }
 

@@ -17,24 +17,24 @@ RouteFile is Json { is_saved = true }
 
 pub data Invalid { reason: LogLine }
 
-pub fn encode(observed: Route) -> Text {
-  var surveys = observed.surveys.map((journey, riders) => {
+pub fn encode(typed: Route) -> Text {
+  var surveys = typed.surveys.map((journey, riders) => {
     Survey { from: journey.from + 1, to: journey.to + 1, riders }
   })
 
   surveys.sort_by(survey => (survey.from, survey.to))
-  split_at = observed.split.map(at => StopNumber(at + 1))
-  balancing: Bool? = if observed.is_balancing { true } else { none }
-  json.pretty(json.encode(RouteFile { stops: observed.stops, surveys, split_at, balancing })) + "\n"
+  split_at = typed.split.map(at => StopNumber(at + 1))
+  balancing: Bool? = if typed.is_balancing { true } else { none }
+  json.pretty(json.encode(RouteFile { stops: typed.stops, surveys, split_at, balancing })) + "\n"
 }
 
 // The route is built by the same edits as at the keyboard, so a file can't get past their rules.
 pub fn decode(bytes: [u8]) -> Route {
   file = json.decode_saved<RouteFile>(bytes) catch e { fail Invalid { reason: "{e}" } }
-  var observed = Route.new()
-  for at, stop in file.stops { observed.insert_stop(at, stop) }
+  var typed = Route.new()
+  for at, stop in file.stops { typed.insert_stop(at, stop) }
   for Survey { from, to, riders } in file.surveys {
-    observed.lock(Journey { from: from - 1, to: to - 1 }, riders) catch refusal {
+    typed.lock(Journey { from: from - 1, to: to - 1 }, riders) catch refusal {
       problem: LogLine = if refusal is :locked {
         "is there twice"
       } else {
@@ -45,10 +45,10 @@ pub fn decode(bytes: [u8]) -> Route {
     }
   }
 
-  observed.mark_split(file.split_at.map(number => Size(number - 1))) catch _ {
+  typed.mark_split(file.split_at.map(number => Size(number - 1))) catch _ {
     fail Invalid { reason: "split_at isn't a stop between the first and the last" }
   }
 
-  observed.set_balancing(file.balancing == true)
-  observed
+  typed.set_balancing(file.balancing == true)
+  typed
 }

@@ -7,11 +7,11 @@ fn problem_with_surveys(surveys: Str) -> Text {
 }
 
 test "a route reads back as it was" (seed: u64, size: u8, first: Stop, is_balancing: Bool) {
-  var observed = invented_route(seed, size % 12, 50, 30)
-  observed.insert_stop(0, first)
-  if observed.can_split_at(size % 5) { observed.mark_split(size % 5) }
-  observed.set_balancing(is_balancing)
-  expect decode(encode(observed)) == observed
+  var typed = invented_route(seed, size % 12, 50, 30)
+  typed.insert_stop(0, first)
+  if typed.can_split_at(size % 5) { typed.mark_split(size % 5) }
+  typed.set_balancing(is_balancing)
+  expect decode(encode(typed)) == typed
 }
 
 test "a file written by hand is read" {

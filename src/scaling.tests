@@ -3,12 +3,12 @@ import ./route { Journey, Route }
 
 // With no locks, scaling is known to reach the same answer as this model, in which everyone aboard
 // is equally likely to get off at each stop.
-fn by_equal_chances(observed: Route, journey: Journey) -> F64 {
-  var still_aboard = F64(observed.stops[journey.from].on), got_off = 0.0
+fn by_equal_chances(typed: Route, journey: Journey) -> F64 {
+  var still_aboard = F64(typed.stops[journey.from].on), got_off = 0.0
   for at in journey.from + 1..=journey.to {
-    arriving = observed.stops[..at].sum(stop => stop.on - stop.off)
+    arriving = typed.stops[..at].sum(stop => stop.on - stop.off)
     if arriving == 0 { return 0.0 }
-    got_off = still_aboard * F64(observed.stops[at].off) / F64(arriving)
+    got_off = still_aboard * F64(typed.stops[at].off) / F64(arriving)
     still_aboard -= got_off
   }
 
@@ -20,19 +20,19 @@ test "with no locks, everyone aboard is equally likely to get off" (
   size: u8,
   busiest: u16,
 ) {
-  observed = invented_route(seed, size % 16, busiest, 0)
-  remainder = reconcile.reconcile(observed)
+  typed = invented_route(seed, size % 16, busiest, 0)
+  remainder = reconcile.reconcile(typed)
   scaled = scale(remainder)
   expect scaled.has_settled
   for cell, journey in remainder.journeys {
-    expect (scaled.riders[cell] - by_equal_chances(observed, journey)).abs() < 0.01
+    expect (scaled.riders[cell] - by_equal_chances(typed, journey)).abs() < 0.01
   }
 }
 
 test "the riders that a lock leaves are shared in proportion" {
   // With 10 from A locked to C, A and B have 20 and 60 left for D and E, which take 1 to 3.
-  observed = route_of([(30, 0), (60, 0), (0, 10), (0, 20), (0, 60)], [(0, 2, 10)])
-  expect scale(reconcile.reconcile(observed)).riders.map(riders => riders.round())
+  typed = route_of([(30, 0), (60, 0), (0, 10), (0, 20), (0, 60)], [(0, 2, 10)])
+  expect scale(reconcile.reconcile(typed)).riders.map(riders => riders.round())
     == [5.0, 15.0, 15.0, 45.0]
 }
 

@@ -2,7 +2,7 @@ import ./estimate
 import ./fixtures { invented_route, route_of }
 import ./route { Route }
 
-fn table_of(observed: Route) -> JourneyTable { estimate.estimate(observed).accepted }
+fn table_of(typed: Route) -> JourneyTable { estimate.estimate(typed).accepted }
 
 test "the busier half gains buses, and the quieter half loses them" {
   // Peaks of 120 on one link and 40 on two need 200 bus-links, where an even service gives each

@@ -21,8 +21,8 @@ const summary_rows = 5
 const min_list_rows = 4
 
 pub fn show(state: App, rows: Size) {
-  observed = state.study.route
-  if observed.stops.size < 3 {
+  typed = state.study.route
+  if typed.stops.size < 3 {
     return explain("A route needs at least three stops to be split.")
   }
 
@@ -31,7 +31,7 @@ pub fn show(state: App, rows: Size) {
 
   ui.canvas((edit frame) => draw_candidates(edit frame, found.accepted, state.row))
   ui.separator()
-  at = observed.split else return ui.label("Choose a stop, and press m to mark the split there.")
+  at = typed.split else return ui.label("Choose a stop, and press m to mark the split there.")
   show_comparison(found.accepted, at, max(rows - min_list_rows, 0))
 }
 
@@ -41,9 +41,9 @@ fn explain(text: Str) {
 }
 
 fn draw_candidates(edit frame: Frame, accepted: JourneyTable, selected: Size) {
-  observed = accepted.route
-  stops = observed.stops
-  peak = observed.loads().max() else 0
+  in_use = accepted.route
+  stops = in_use.stops
+  peak = in_use.loads().max() else 0
   width = max(widest([stops.sum(stop => stop.on)]) + 2, 9)
   name_end = widest([stops.size]) + 1 + name_width
   columns: [(Effect, Str, Str); 3] = [
@@ -62,12 +62,12 @@ fn draw_candidates(edit frame: Frame, accepted: JourneyTable, selected: Size) {
   (first, end) = window(stops.size, selected, frame.rows - 2)
   for at in first..end {
     y = at - first + 2
-    put_stop(edit frame, y, observed, at, name_width, Style {
+    put_stop(edit frame, y, in_use, at, name_width, Style {
       reverse: at == selected,
-      dim: not observed.can_split_at(at),
+      dim: not in_use.can_split_at(at),
     })
 
-    if not observed.can_split_at(at) { continue }
+    if not in_use.can_split_at(at) { continue }
 
     comparison = split.compare(accepted, at)
     for column, (effect, _, _) in columns {

@@ -46,16 +46,16 @@ fn outcomes_by_hand(riders: [List<route.Count>], at: Size) -> Text {
 }
 
 test "wherever the list has scrolled to, each stop has its own outcomes" {
-  observed = invented_route(1, 30, 900, 10)
-  riders = estimate.estimate(observed).accepted.riders
-  var desk = open(observed)
+  typed = invented_route(1, 30, 900, 10)
+  riders = estimate.estimate(typed).accepted.riders
+  var desk = open(typed)
   _ = desk.press("\t\t")
-  for selected, stop in observed.stops {
+  for selected, stop in typed.stops {
     screen = desk.press("")
     for line in screen.lines() {
       words = line.words().list()
       at = (words.first()?.to_int() else continue) - 1
-      expect words[1] == observed.stops[at].name
+      expect words[1] == typed.stops[at].name
       expect if at is 0 | 29 {
         words.size == 2
       } else {

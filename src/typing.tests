@@ -79,8 +79,8 @@ test "from any cell, two numbers with moving keys between them are never saved a
     for second in ["", "\t", up, down] {
       var desk = open(route_of(four_stops))
       _ = desk.press("{place}61{first}{second}72\r")
-      observed = desk.state.study.route
-      figures = observed.stops.flat_map(stop => [stop.on, stop.off]) + observed.surveys.values()
+      typed = desk.state.study.route
+      figures = typed.stops.flat_map(stop => [stop.on, stop.off]) + typed.surveys.values()
       expect figures.all(figure => figure is 0 | 20 | 30 | 50 | 61 | 72)
       expect figures.has(61) or figures.has(72)
     }

@@ -27,10 +27,10 @@ table Action  | keys: Str {
   undo        | "u"
 }
 
-fn surveys_by_name(observed: Route) -> List<(Text, Text, Int)> {
+fn surveys_by_name(typed: Route) -> List<(Text, Text, Int)> {
   // A rename adds to the end of a name, so the first letter still says which stop it is.
-  initials = observed.stops.map(stop => "{stop.name.first_bytes(1)}")
-  observed.surveys.map(
+  initials = typed.stops.map(stop => "{stop.name.first_bytes(1)}")
+  typed.surveys.map(
     (journey, riders) => (initials[journey.from], initials[journey.to], Int(riders))
   )
 }
@@ -59,11 +59,11 @@ test "an edit always changes the screen, and the mark is always named" (
     screen_before = desk.press(escape)
     route_before = desk.state.study.route
     screen = desk.press(action.keys)
-    observed = desk.state.study.route
-    expect observed == route_before or screen != screen_before
-    match observed.split {
+    typed = desk.state.study.route
+    expect typed == route_before or screen != screen_before
+    match typed.split {
       some(at) => {
-        expect screen.contains("Split at {observed.stops[at].name} (stop {at + 1})")
+        expect screen.contains("Split at {typed.stops[at].name} (stop {at + 1})")
       }
       none => { expect not screen.contains("Split at") }
     }
@@ -127,7 +127,7 @@ fn numbers_in(screen: Str) -> List<Text> {
 
 test "at no size does any screen show part of a number" {
   // The stops that have riders are numbers 21 to 25, and one has a number in its name.
-  var observed = route_of(
+  var typed = route_of(
     List.filled(20, (Count(0), Count(0))) + [
       (987654321, 0),
       (876543219, 765432198),
@@ -137,8 +137,8 @@ test "at no size does any screen show part of a number" {
     ],
     [(20, 23, 98765)],
   )
-  observed.replace_stop(22, route.Stop { ..observed.stops[22], name: "Sector 4567" })
-  var desk = open(observed, (200, 60))
+  typed.replace_stop(22, route.Stop { ..typed.stops[22], name: "Sector 4567" })
+  var desk = open(typed, (200, 60))
 
   // These show each screen with a split, then a conflict with negative loads, a notice, a prompt,
   // and the help on each screen.
@@ -170,10 +170,10 @@ test "at no size does any screen show part of a number" {
 
 test "at no width does any screen show part of a number in a stop's name" {
   name = each("Sector ", "Block", "") + each("4567", "४५६७", "45,678", "45.678") + each("", " West")
-  var observed = route_of([(9, 0), (0, 2), (0, 7)])
-  observed.replace_stop(1, route.Stop { ..observed.stops[1], name })
-  observed.mark_split(1)
-  var desk = open(observed, (200, 60))
+  var typed = route_of([(9, 0), (0, 2), (0, 7)])
+  typed.replace_stop(1, route.Stop { ..typed.stops[1], name })
+  typed.mark_split(1)
+  var desk = open(typed, (200, 60))
 
   // The table's headings are short even on a wide screen, so the name is read from the other two.
   whole = Set.of(numbers_in("{desk.press("")} {desk.press("\t\t")} ~2 ~0"))
@@ -187,9 +187,9 @@ test "at no width does any screen show part of a number in a stop's name" {
 test "a screen with room for its messages shows each of them, whatever is above them" {
   // These counts don't settle, so there's a warning about the estimates too.
   big = max_count
-  var observed = route_of([(big, 0), (big - 1, big - 1), (0, big)])
-  observed.mark_split(1)
-  var desk = open(observed)
+  var typed = route_of([(big, 0), (big - 1, big - 1), (0, big)])
+  typed.mark_split(1)
+  var desk = open(typed)
   desk.state.save_route((_, _) => fail CantSave { reason: "the disk is full" })
   _ = desk.press("\t".repeat(each(0..3)))
   (keys, answer) = each(("s", "Saved the comparison"), ("u", "nothing to undo"))
@@ -208,21 +208,17 @@ test "a screen with room for its messages shows each of them, whatever is above 
 
 test "a count or a survey is taken just when what was typed is a whole number" {
   (screen_keys, opening) = (each("", "\t"), each("", "\r"))
-  typed = each("", "-", ".", ",") + each("", "0", "31") + each("", ".", ",") + each("", "5")
+  answer = each("", "-", ".", ",") + each("", "0", "31") + each("", ".", ",") + each("", "5")
   original = route_of([(7, 0), (0, 7)])
   var desk = open(original)
-  screen = desk.press("{screen_keys}{opening}{typed}\r")
-  observed = desk.state.study.route
-  if typed.parse_digits(10) is some(riders) {
-    entered = if screen_keys.is_empty() {
-      [observed.stops[0].on]
-    } else {
-      observed.surveys.values()
-    }
+  screen = desk.press("{screen_keys}{opening}{answer}\r")
+  typed = desk.state.study.route
+  if answer.parse_digits(10) is some(riders) {
+    entered = if screen_keys.is_empty() { [typed.stops[0].on] } else { typed.surveys.values() }
 
     expect entered == [Count(riders)]
   } else {
-    expect observed == original and (typed.is_empty() or screen.contains("Type a whole number"))
+    expect typed == original and (answer.is_empty() or screen.contains("Type a whole number"))
   }
 }
 
