@@ -1,9 +1,9 @@
 // Changes counts that don't agree into counts that a table fits. Boardings come from tickets, so
 // it's mostly the exits that give way.
 import ./evidence { is_locked, locked_from }
-import ./reconcile { Remainder, surveyed_at }
+import ./reconcile { surveyed_at }
 import ./route { Count, Journey, Route, Side, Stop, max_count }
-import ./sharing
+import ./sharing { Group }
 
 // The balanced count that would be above `max_count`.
 pub data TooLarge { stop: Size, side: Side }
@@ -46,7 +46,7 @@ pub fn balance(typed: Route) -> Route {
 
   n = typed.stops.size
   var balanced = copy typed, surveyed_exits = List<Int>()
-  var others = Remainder { on: [], off: [], journeys: [] }
+  var others = Group { on: [], weights: [], journeys: [] }
   for at, stop in typed.stops {
     invariant every done in 0..at {
       balanced.stops[done].name == typed.stops[done].name
@@ -60,7 +60,7 @@ pub fn balance(typed: Route) -> Route {
     balanced.replace_stop(at, Stop { ..stop, on })
     surveyed_exits.push(surveyed_off)
     others.on.push(other_on)
-    others.off.push(max(stop.off - surveyed_off, 0))
+    others.weights.push(max(stop.off - surveyed_off, 0))
     others.journeys.extend(onward)
   }
 
