@@ -172,13 +172,14 @@ pub fn Route.remove_stop(edit self, at: Size) {
 
   var surveys = Map<Journey, Count>()
   for journey, riders in @surveys { surveys[journey.after_removal(at)] = riders }
+  old_split = @split.take()
   @stops.remove(at)
   @surveys = surveys
 
   // The mark goes if its stop does, or if that's now an end of the route.
-  marked = @split else return
+  marked = old_split else return
   moved = if marked > at { marked - 1 } else { marked }
-  @split = if marked != at and 0 < moved < @stops.size - 1 { moved } else { none }
+  if marked != at and @can_split_at(moved) { @split = moved }
 }
 
 // A locked journey that a new list of stops has no place for. Its positions are in the old list.
@@ -258,15 +259,13 @@ pub fn Route.replace_stops(edit self, take stops: List<Stop>) {
     surveys[Journey { from, to }] = riders
   }
 
-  // The mark goes if its stop has no match, or if that's now an end of the route.
-  @split = if @split is some(marked) and places[marked] is some(at) and 0 < at < stops.size - 1 {
-    at
-  } else {
-    none
-  }
-
+  old_split = @split.take()
   @stops = stops
   @surveys = surveys
+
+  // The mark goes if its stop has no match, or if that's now an end of the route.
+  marked = old_split else return
+  if places[marked] is some(moved) and @can_split_at(moved) { @split = moved }
 }
 
 // Returns where the stop at `at` is in another list. The second stop of a name is the second of

@@ -44,7 +44,8 @@ pub spec fn has_locks_of(after: Route, before: Route) -> Bool {
   }
 }
 
-// Whether the mark has stayed with its stop, unless that has gone or become an end.
+// Whether the mark has stayed with its stop. It has to go if that stop has gone or become an end,
+// or if its name is now on more or fewer stops.
 pub spec fn has_split_of(after: Route, before: Route) -> Bool {
   every at: Size {
     (after.split == at)
