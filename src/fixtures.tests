@@ -125,3 +125,10 @@ pub fn with_balancing(take typed: Route) -> Route {
   switched.set_balancing(true)
   switched
 }
+
+// Returns each lock as text such as "AB 4".
+pub fn named_surveys(current: Route) -> List<Text> {
+  current.surveys.map((journey, riders) => {
+    "{current.stops[journey.from].name}{current.stops[journey.to].name} {riders}"
+  })
+}

@@ -3,7 +3,8 @@
 // A Route is called `typed` if it has the planner's own counts, `balanced` if it's balancing's
 // copy, and `in_use` if it's whichever of those the screens show. Code that suits either calls it
 // `route`.
-import ./same_stops { has_journey, has_locks_of, has_same_names, has_split_of, is_same_stop }
+import ./matching
+import ./same_stops { has_journey, has_locks_of, has_same_names, has_split_of }
 
 // A number of passengers. Nine digits fit the 32-bit capacities of the flow solver.
 pub const max_count = 999_999_999
@@ -182,35 +183,6 @@ pub fn Route.remove_stop(edit self, at: Size) {
   if marked != at and @can_split_at(moved) { @split = moved }
 }
 
-// A locked journey that a new list of stops has no place for. Its positions are in the old list.
-pub type LostLock =
-  | left_out(journey: Journey, stop: Size)
-  | visits_changed(journey: Journey, stop: Size)
-  | reversed(journey: Journey)
-
-// Says why a new list has no match for one of a journey's stops. A name that's gone comes first.
-fn unmatched(before: [Stop], journey: Journey, after: [Stop]) -> LostLock {
-  (origin, destination) = (before[journey.from].name, before[journey.to].name)
-  if visits(after, origin) == 0 { return :left_out(journey, journey.from) }
-  if visits(after, destination) == 0 { return :left_out(journey, journey.to) }
-  is_origin = visits(after, origin) != visits(before, origin)
-  :visits_changed(journey, if is_origin { journey.from } else { journey.to })
-}
-
-fn visits(stops: [Stop], name: Str) -> Int { stops.count(stop => stop.name == name) }
-
-pub fn LostLock.explain(self, typed: Route) -> Text {
-  (journey, problem): (Journey, Text) = match self {
-    :left_out(locked, stop) => (locked, "leaves out {typed.label(stop)}")
-    :visits_changed(locked, stop) =>
-      (locked, "changes how many stops are named {typed.stops[stop].name}")
-    :reversed(locked) => (locked, "has those stops the other way round")
-  }
-
-  "the journey from {typed.label(journey.from)} to {typed.label(journey.to)} is locked, "
-    + "and the sheet {problem}. Unlock it first."
-}
-
 // Locks and the split's mark go with their stops, which are known by their names.
 pub fn Route.replace_stops(edit self, take stops: List<Stop>) {
   // **A new list is refused just when it has no place for a lock.**
@@ -228,63 +200,15 @@ pub fn Route.replace_stops(edit self, take stops: List<Stop>) {
     succeeds and @surveys == old @surveys and @split == old @split
   }
 
-  places = List.filled_by(@stops.size, at => find_same_stop(@stops, at, stops))
-  prove every later in 0..places.size {
-    every earlier in 0..later { places[later] is none or places[earlier] != places[later] }
-  } by {
-    same_stops.namesakes_differ(@stops)
-  }
-
-  prove if has_same_names(@stops, stops) {
-    every at in 0..places.size { places[at] == at }
-  } by {
-    prove every at in 0..places.size { is_same_stop(@stops, at, stops, at) } by {
-      same_stops.same_names_count_alike(@stops, stops, at, @stops[at].name)
-      same_stops.same_names_count_alike(@stops, stops, stops.size, @stops[at].name)
-    }
-  }
-
-  var surveys = Map<Journey, Count>()
-  for journey, riders in @surveys {
-    invariant every done, figure in @surveys {
-      _rest.has(done)
-        or (places[done.from] is some(start)
-          and places[done.to] is some(end)
-          and surveys.get(Journey { from: start, to: end }) == some(figure))
-    }
-
-    from = places[journey.from] else fail unmatched(@stops, journey, stops)
-    to = places[journey.to] else fail unmatched(@stops, journey, stops)
-    if to <= from { fail LostLock.reversed(journey) }
-    surveys[Journey { from, to }] = riders
-  }
-
+  places = matching.match_stops(@stops, stops)
+  surveys = matching.move_locks(@surveys, places)
   old_split = @split.take()
   @stops = stops
   @surveys = surveys
 
   // The mark goes if its stop has no match, or if that's now an end of the route.
   marked = old_split else return
-  if places[marked] is some(moved) and @can_split_at(moved) { @split = moved }
-}
-
-// Returns where the stop at `at` is in another list. The second stop of a name is the second of
-// that name there, and so on. If that list has more or fewer of them, it can't say which is which.
-fn find_same_stop(before: [Stop], at: Size, after: [Stop]) -> Size? {
-  require at < before.size
-
-  claim every place: Size { (result == place) == is_same_stop(before, at, after, place) }
-
-  name = before[at].name
-  if visits(after, name) != visits(before, name) { return none }
-  var earlier = visits(before[..at], name)
-  for place, stop in after {
-    if stop.name != name { continue }
-    if earlier == 0 { return place }
-    earlier -= 1
-  }
-
-  none
+  if places[marked] is :found(moved) and @can_split_at(moved) { @split = moved }
 }
 
 pub fn Journey.after_insertion(self, at: Size) -> Journey {
