@@ -1,13 +1,16 @@
 import ./estimate
-import ./fixtures { each_small_route, fitting_tables, invented_route, miscounted_route, route_of }
+import ./fixtures {
+  each_small_route, fitting_tables, invented_route, miscounted_route, route_of, short_exit_counts,
+  too_large_counts,
+}
 
 fn exits_of(counts: [(Count, Count)], surveys: [(Size, Size, Count)] = []) -> List<Count> {
   balance(route_of(counts, surveys)).stops.map(stop => stop.off)
 }
 
 test "the exits give way, around any locks" {
-  counts: List<(Count, Count)> = [(50, 0), (30, 18), (20, 27), (0, 45)]
-  expect exits_of(counts) == [0, 20, 30, 50] and exits_of(counts, [(0, 1, 12)]) == [0, 12, 33, 55]
+  expect exits_of(short_exit_counts) == [0, 20, 30, 50]
+  expect exits_of(short_exit_counts, [(0, 1, 12)]) == [0, 12, 33, 55]
   expect exits_of([(10, 0), (50, 20), (40, 20), (0, 40)]) == [0, 10, 30, 60]
   expect exits_of([(10, 0), (0, 3), (0, 3), (0, 3)]).sorted() == [0, 3, 3, 4]
 }
@@ -32,7 +35,7 @@ test "with no exits counted, riders stay on as long as they can" {
 
 test "a count that would be too large is named" {
   big = max_count
-  expect exits_of([(big, 0), (1, 0), (0, 5)]) fails TooLarge { stop: 2, side: :off }
+  expect exits_of(too_large_counts) fails TooLarge { stop: 2, side: :off }
   expect exits_of([(big - 1, 0), (1, 0), (0, 5)]) == [0, 0, big]
 
   empty = List.filled(3, (Count(0), Count(0)))

@@ -1,6 +1,9 @@
 import ./balancing
 import ./drawing { bad }
-import ./fixtures { invented_route, miscounted_route, plain_route, route_of, with_balancing }
+import ./fixtures {
+  invented_route, miscounted_route, plain_route, route_of, short_exit_counts, too_large_counts,
+  unsettled_counts, with_balancing,
+}
 import ./keyboard { backspace, delete, down, end, escape, open, right }
 import ./route { Route }
 
@@ -103,8 +106,7 @@ test "the counts that disagree stand out" {
 }
 
 test "estimates that didn't settle are called rough" {
-  big = 999_999_999
-  var desk = open(route_of([(big, 0), (big - 1, big - 1), (0, big)]))
+  var desk = open(route_of(unsettled_counts))
   expect desk.press("").contains("its estimates are rough")
 }
 
@@ -129,7 +131,7 @@ test "a number in a long name isn't cut short, in Hindi or with a separator" {
 }
 
 test "a balanced count has a star and its typed figure, as a total does, and the loads follow" {
-  var desk = open(with_balancing(route_of([(50, 0), (30, 18), (20, 27), (0, 45)])))
+  var desk = open(with_balancing(route_of(short_exit_counts)))
   screen = desk.press("")
   expect screen.contains("1 A 50 0 50 █") and screen.contains("2 B 30 *20 (18) 60 █")
   expect screen.contains("3 C 20 *30 (27) 50 █")
@@ -144,7 +146,7 @@ test "balanced boardings are starred too, and so is a count that became 0" {
 }
 
 test "typing edits the typed figure, and the counts are balanced afresh" {
-  var desk = open(with_balancing(route_of([(50, 0), (30, 18), (20, 27), (0, 45)])))
+  var desk = open(with_balancing(route_of(short_exit_counts)))
   screen = desk.press("{end}55\r")
   expect desk.state.study.route == with_balancing(route_of([(50, 0), (30, 18), (20, 27), (0, 55)]))
   expect not screen.contains("*") and screen.contains("Balancing is on, and changed nothing.")
@@ -153,7 +155,7 @@ test "typing edits the typed figure, and the counts are balanced afresh" {
 }
 
 test "while a count would be too large, the typed counts are shown, and that one stands out" {
-  var desk = open(with_balancing(route_of([(route.max_count, 0), (1, 0), (0, 5)])))
+  var desk = open(with_balancing(route_of(too_large_counts)))
   expect desk.press("").contains("3 C 0 5\n") and not desk.press("").contains("*")
   runs = desk.frame().runs().flat_map(row => row).filter(run => run.style.color == bad.color)
   expect runs.filter_map(run => run.text.trim().to_int()) == [5]

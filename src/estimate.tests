@@ -1,15 +1,17 @@
-import ./fixtures { each_small_route, fitting_tables, invented_route, route_of }
+import ./fixtures {
+  each_small_route, fitting_tables, invented_route, route_of, unsettled_counts,
+  worked_example_counts,
+}
 import ./route { Journey, max_count }
 
 test "a worked example" {
-  // A third of those aboard get off at C: 20 of A's 60, and 10 of B's 30.
-  typed = route_of([(100, 0), (30, 40), (10, 30), (0, 70)])
+  typed = route_of(worked_example_counts)
   expect estimate(typed).accepted.riders
     == [[0, 40, 20, 40], [0, 0, 10, 20], [0, 0, 0, 10], [0, 0, 0, 0]]
 }
 
 test "a lock moves the estimates around it" {
-  typed = route_of([(100, 0), (30, 40), (10, 30), (0, 70)], [(0, 3, 55)])
+  typed = route_of(worked_example_counts, [(0, 3, 55)])
   expect estimate(typed).accepted.riders
     == [[0, 40, 5, 55], [0, 0, 25, 5], [0, 0, 0, 10], [0, 0, 0, 0]]
 }
@@ -48,7 +50,7 @@ test "locking an estimate never makes a conflict" (seed: u64, choices: List<(u8,
 
 test "the largest counts get a table, even if scaling can't settle" {
   big = max_count
-  found = estimate(route_of([(big, 0), (big - 1, big - 1), (0, big)]))
+  found = estimate(route_of(unsettled_counts))
   expect found.accepted.riders == [[0, big - 1, 1], [0, 0, big - 1], [0, 0, 0]]
   expect not found.has_settled
 

@@ -1,6 +1,6 @@
 // Routes for the tests of every module.
 import random
-import ./route { Count, Journey, Route, Stop }
+import ./route { Count, Journey, Route, Stop, max_count }
 
 // Returns a route with these boarding and exit counts, whose stops are named A, B, C and so on.
 // Each survey is the positions of two stops, and a number of riders.
@@ -23,10 +23,35 @@ pub fn with_names(take lettered: Route, names: [Str]) -> Route {
 
 // Counts that agree, for a test that needs nothing special. The loads are 50, 60 and 50.
 pub const plain_counts: [(Count, Count); 4] = [(50, 0), (30, 20), (20, 30), (0, 50)]
+pub const plain_names: [Str; 4] = ["Ashram", "AIIMS", "Saket", "Mehrauli"]
 
 pub fn plain_route(surveys: [(Size, Size, Count)] = []) -> Route {
-  with_names(route_of(plain_counts, surveys), ["Ashram", "AIIMS", "Saket", "Mehrauli"])
+  with_names(route_of(plain_counts, surveys), plain_names)
 }
+
+// The plain counts with a tenth of each exit missed. Balancing gives the plain counts back, and its
+// change of 10 is the most that isn't called large.
+pub const short_exit_counts: [(Count, Count); 4] = [(50, 0), (30, 18), (20, 27), (0, 45)]
+
+// These scale to whole riders. A third of those aboard get off at C: 20 of A's 60, and 10 of
+// B's 30.
+pub const worked_example_counts: [(Count, Count); 4] = [(100, 0), (30, 40), (10, 30), (0, 70)]
+
+// The first link is three times as busy as any other, so it gains from a split.
+pub const busy_start_counts: [(Count, Count); 4] = [(120, 0), (10, 90), (5, 15), (0, 30)]
+
+// With a lock from A to D, a split at B breaks both a surveyed journey and an estimated one.
+pub fn busy_start_route() -> Route { route_of(busy_start_counts, [(0, 3, 20)]) }
+
+// Scaling doesn't settle on these, since just one rider in a billion stays on past B.
+pub const unsettled_counts: [(Count, Count); 3] = [
+  (max_count, 0),
+  (max_count - 1, max_count - 1),
+  (0, max_count),
+]
+
+// Balancing these would take C's exits one past the largest count.
+pub const too_large_counts: [(Count, Count); 3] = [(max_count, 0), (1, 0), (0, 5)]
 
 // Visits every route of four stops that has up to 2 riders in each count that may have any, with no
 // lock or with any one or two locks of 0 or 1.

@@ -1,14 +1,17 @@
-import ./fixtures { invented_route, miscounted_route, plain_route, route_of, with_balancing }
+import ./fixtures {
+  invented_route, miscounted_route, plain_route, route_of, short_exit_counts, with_balancing,
+  worked_example_counts,
+}
 import ./keyboard { Desk, delete, down, end, left, open, right, up, word_at }
 
-fn open_four_stops(surveys: [(Size, Size, route.Count)] = []) -> Desk {
-  var desk = open(route_of([(100, 0), (30, 40), (10, 30), (0, 70)], surveys))
+fn open_worked_example(surveys: [(Size, Size, route.Count)] = []) -> Desk {
+  var desk = open(route_of(worked_example_counts, surveys))
   _ = desk.press("\t")
   desk
 }
 
 test "the triangle shows estimates, with the counts and loads around it" {
-  var desk = open_four_stops()
+  var desk = open_worked_example()
   expect desk.press("").contains("""
     1 A 100 ~40 ~20 ~40
     2 B 30 ~10 ~20
@@ -19,7 +22,7 @@ test "the triangle shows estimates, with the counts and loads around it" {
 }
 
 test "typing a figure locks it, and it looks different from the estimates" {
-  var desk = open_four_stops()
+  var desk = open_worked_example()
   screen = desk.press("{right}{right}55\r")
   expect screen.contains("1 A 100 ~40 ~5 [55]\n2 B 30 ~25 ~5\n")
   expect screen.contains("[55] surveyed and locked: A (stop 1) to D (stop 4)")
@@ -27,7 +30,7 @@ test "typing a figure locks it, and it looks different from the estimates" {
 }
 
 test "a locked cell can't be typed over until it's unlocked" {
-  var desk = open_four_stops([(0, 1, 40)])
+  var desk = open_worked_example([(0, 1, 40)])
   screen = desk.press("39\r")
   expect screen.contains("That journey is locked.") and screen.contains("100 [40]")
   expect desk.press("d").contains("100 ~40") and desk.press("39\r").contains("100 [39]")
@@ -43,20 +46,20 @@ test "the Delete key unlocks a journey as d does, and one u locks it again" {
 }
 
 test "a stop with a locked journey can't be deleted" {
-  var desk = open_four_stops([(0, 1, 40)])
+  var desk = open_worked_example([(0, 1, 40)])
   expect desk.press("\x1b[Zd").contains("That stop has locked journeys.")
   expect desk.state.study.route.stops.size == 4
 }
 
 test "a survey that can't be reconciled stays, and the estimates go" {
-  var desk = open_four_stops()
+  var desk = open_worked_example()
   screen = desk.press("{right}31\r")
   expect screen.contains("1 A 100 ? [31] ?\n2 B 30 ? ?\n")
   expect screen.contains("Locked journeys to C (stop 3) add up to 31")
 }
 
 test "the selection stays in the triangle" {
-  var desk = open_four_stops()
+  var desk = open_worked_example()
   _ = desk.press("{up}{left}{down}{left}")
   expect desk.state.journey == Journey { from: 1, to: 2 }
   _ = desk.press("{down}{down}{right}")
@@ -172,7 +175,7 @@ test "a survey that's typed after scrolling locks the journey that's shown" {
 }
 
 test "the table and its loads follow the balanced counts, which are starred" {
-  var desk = open(with_balancing(route_of([(50, 0), (30, 18), (20, 27), (0, 45)])))
+  var desk = open(with_balancing(route_of(short_exit_counts)))
   screen = desk.press("\t")
   expect screen.contains("1 A 50 ~20 ~15 ~15\n")
   expect screen.contains("Off *20 *30 *50\nLoad arriving 50 60 50\n")

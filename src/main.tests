@@ -4,7 +4,7 @@ import server/scenarios {
   HostProcess, becomes_true, main_host, read_file, remove_file, run_command, start_command, wait,
   write_file,
 }
-import ./fixtures { route_of, with_balancing, with_names }
+import ./fixtures { plain_counts, route_of, short_exit_counts, with_balancing, with_names }
 import ./keyboard { alt, down, end, escape, left, paste, right }
 import ./report
 import ./route { Count, Route }
@@ -71,15 +71,13 @@ test "a pasted route is saved, and is there when the folder is reopened" with sc
     expect saved_route() == Route.new()
     press(first, sheet[14..], "Pasted 4 stops.")
     first.signal(:kill)
-    expect saved_route() == route_of([(50, 0), (30, 20), (20, 30), (0, 50)])
+    expect saved_route() == route_of(plain_counts)
     press(start(), "", "All 4 stops")
   })
 }
 
-const four_stops: [(Count, Count); 4] = [(50, 0), (30, 20), (20, 30), (0, 50)]
-
 test "Alt-B doesn't leave a rename, but Esc does, and b after a pause is a command" with scenarios {
-  with_route(route_of(four_stops), () => {
+  with_route(route_of(plain_counts), () => {
     program = start()
     press(program, "{down}r{alt("b")}{end} Gate\r", "2 B Gate")
     expect saved_route().stops.map(stop => stop.name) == ["A", "B Gate", "C", "D"]
@@ -94,7 +92,7 @@ test "Alt-B doesn't leave a rename, but Esc does, and b after a pause is a comma
 }
 
 test "Alt with a command's letter doesn't run it" with scenarios {
-  original = route_of(four_stops, [(0, 2, 12)])
+  original = route_of(plain_counts, [(0, 2, 12)])
   with_route(original, () => {
     program = start()
     press(program, "\t{right}", "[12] surveyed and locked")
@@ -362,7 +360,7 @@ test "a comparison that can't be saved is reported" with scenarios {
 test "a balanced route is saved as it was typed, and looks the same when it's reopened"
     with scenarios {
   (typed, cell, stars) = each(
-    (route_of([(50, 0), (30, 18), (20, 27), (0, 45)]), "*20 (18)", 4),
+    (route_of(short_exit_counts), "*20 (18)", 4),
     (route_of([(10, 0), (0, 3), (0, 3), (0, 3)]), "*4 (3)", 2),
   )
 

@@ -1,12 +1,13 @@
 // Pastes sheets at the interface. In these, → stands for a tab and " / " for the end of a line.
 import ./app { App }
+import ./fixtures { plain_names, plain_route, route_of, short_exit_counts, with_names }
 import ./keyboard { Desk, down, end, escape, open, paste, right }
 import ./route { Route, Stop }
 
-const four_stops = "Ashram→50→0 / AIIMS→30→20 / Saket→20→30 / Mehrauli→0→50"
-const three_stops = "Ashram→40→0 / Saket→20→10 / Mehrauli→0→50"
-const ring = "ISBT→10→0 / Red Fort→5→4 / Delhi Gate→3→2 / Red Fort→2→6 / ISBT→0→8"
-const ring_less_a_visit = "ISBT→10→0 / Delhi Gate→3→2 / Red Fort→2→6 / ISBT→0→7"
+const plain_sheet = "Ashram→50→0 / AIIMS→30→20 / Saket→20→30 / Mehrauli→0→50"
+const sheet_without_aiims = "Ashram→40→0 / Saket→20→10 / Mehrauli→0→50"
+const ring_sheet = "ISBT→10→0 / Red Fort→5→4 / Delhi Gate→3→2 / Red Fort→2→6 / ISBT→0→8"
+const ring_sheet_less_a_visit = "ISBT→10→0 / Delhi Gate→3→2 / Red Fort→2→6 / ISBT→0→7"
 
 fn sheet(lines: Str, ending: Str = "\n") -> Text {
   paste(lines.replace(" / ", ending).replace("→", "\t"))
@@ -18,9 +19,11 @@ fn desk_with(lines: Str) -> Desk {
   desk
 }
 
-fn typed(desk: Desk) -> Text {
-  desk.state.study.route.stops.map(stop => "{stop.name}→{stop.on}→{stop.off}").join(" / ")
+fn text_of(route: Route) -> Text {
+  route.stops.map(stop => "{stop.name}→{stop.on}→{stop.off}").join(" / ")
 }
+
+fn typed(desk: Desk) -> Text { text_of(desk.state.study.route) }
 
 fn undone(state: App) -> Route {
   var earlier = copy state
@@ -39,8 +42,9 @@ fn refusal_of(edit desk: Desk, lines: Str) -> Text {
 
 test "a sheet is pasted into an empty route, and one u empties it again" {
   var desk = open(Route.new())
-  expect desk.press(sheet(four_stops)).contains("\nPasted 4 stops. Press u to undo.\n")
-  expect typed(desk) == four_stops and desk.state.study.route.loads() == [50, 60, 50, 0]
+  expect desk.press(sheet(plain_sheet)).contains("\nPasted 4 stops. Press u to undo.\n")
+  expect desk.state.study.route == plain_route()
+    and desk.state.study.route.loads() == [50, 60, 50, 0]
   expect desk.press("\t").contains("1 Ashram 50 ~20 ~15 ~15\n")
   _ = desk.press("u")
   expect desk.state.study.route == Route.new()
@@ -48,25 +52,25 @@ test "a sheet is pasted into an empty route, and one u empties it again" {
 
 test "a sheet gives the same route whatever its line ends, blank lines, spaces and empty zeros" {
   lines = each(
-    four_stops,
+    plain_sheet,
     "Ashram→50→0 / AIIMS→30→20 /  / →→ / Saket→20→30 / Mehrauli→0→50 / ",
     "Ashram→50→ /  AIIMS → 30 →20 / Saket→20→30 / Mehrauli→→50",
   )
 
   var desk = open(Route.new())
   expect desk.press(sheet(lines, each("\n", "\r", "\r\n"))).contains("Pasted 4 stops.")
-  expect typed(desk) == four_stops
+  expect typed(desk) == plain_sheet
 }
 
 test "a paste selects the first stop's On, wherever the selection was" {
-  var desk = desk_with(four_stops)
-  expect desk.press(end + sheet(three_stops)).contains("Pasted 3 stops.")
-  expect typed(desk) == three_stops and desk.highlights() == ["40"]
+  var desk = desk_with(plain_sheet)
+  expect desk.press(end + sheet(sheet_without_aiims)).contains("Pasted 3 stops.")
+  expect typed(desk) == sheet_without_aiims and desk.highlights() == ["40"]
   expect desk.press(sheet("Depot→1→2")).contains("Pasted 1 stop. Press u to undo.")
 }
 
 test "a lock and the split follow their stops past a new one" {
-  var desk = desk_with(four_stops)
+  var desk = desk_with(plain_sheet)
   _ = desk.press("{down}m\t{right}12\r\t\t")
   screen =
     desk.press(sheet("Ashram→50→0 / Moolchand→10→0 / AIIMS→30→20 / Saket→20→30 / Mehrauli→0→60"))
@@ -77,17 +81,18 @@ test "a lock and the split follow their stops past a new one" {
 }
 
 test "the split goes with its stop, and one u brings both back" {
-  var desk = desk_with(four_stops)
+  var desk = desk_with(plain_sheet)
   _ = desk.press("{down}m")
   before = desk.state.study.route
-  expect not desk.press(sheet(three_stops)).contains("Split at") and typed(desk) == three_stops
+  expect not desk.press(sheet(sheet_without_aiims)).contains("Split at")
+    and typed(desk) == sheet_without_aiims
   expect desk.press("\t").contains("1 Ashram 40 ~10 ~30\n")
   expect desk.press("u").contains("Split at AIIMS (stop 2)") and desk.state.study.route == before
 }
 
 test "pasted counts needn't agree, and balancing stays as it was" {
-  lines = "Ashram→50→0 / AIIMS→30→18 / Saket→20→27 / Mehrauli→0→45"
-  var plain = desk_with(four_stops), balanced = desk_with(four_stops)
+  lines = text_of(with_names(route_of(short_exit_counts), plain_names))
+  var plain = desk_with(plain_sheet), balanced = desk_with(plain_sheet)
   expect plain.press(sheet(lines)).contains("100 got on but 90 got off")
   screen = balanced.press("b" + sheet(lines))
   rows = ["1 Ashram 50 0 ", "2 AIIMS 30 *20 (18)", "3 Saket 20 *30 (27)", "4 Mehrauli 0 *50 (45)"]
@@ -115,21 +120,21 @@ test "a bad sheet is refused with its reason, and adds nothing to undo" {
     ("\u{feff}", "the sheet has no stops."),
   )
 
-  var desk = desk_with(four_stops)
+  var desk = desk_with(plain_sheet)
   expect desk.press(end + sheet(lines)).contains("Nothing was pasted: {reason}")
-  expect typed(desk) == four_stops and desk.state.row == 3 and desk.state.side is :off
+  expect typed(desk) == plain_sheet and desk.state.row == 3 and desk.state.side is :off
   expect desk.press("u").contains("Undid") and desk.state.study.route == Route.new()
 }
 
 test "a sheet that would lose a lock is refused, until that's unlocked" {
   (lines, reason) = each(
-    (three_stops, "leaves out AIIMS (stop 2)"),
+    (sheet_without_aiims, "leaves out AIIMS (stop 2)"),
     ("Ashram→5→0 / Aiims→0→5", "leaves out AIIMS (stop 2)"),
     ("AIIMS→5→0 / Saket→0→5", "leaves out Ashram (stop 1)"),
     ("AIIMS→5→0 / Ashram→0→5", "has those stops the other way round"),
   )
 
-  var desk = desk_with(four_stops)
+  var desk = desk_with(plain_sheet)
   _ = desk.press("\t20\r\t\t")
   before = desk.state.study.route
   expect desk.press(sheet(lines))
@@ -143,9 +148,9 @@ test "a sheet that would lose a lock is refused, until that's unlocked" {
 }
 
 test "a sheet that drops a visit to a locked stop is refused, but another stop may go" {
-  var desk = desk_with(ring)
+  var desk = desk_with(ring_sheet)
   _ = desk.press("\t4\r\t\t")
-  expect refusal_of(edit desk, ring_less_a_visit).contains(
+  expect refusal_of(edit desk, ring_sheet_less_a_visit).contains(
     "Nothing was pasted: the journey from ISBT (stop 1) to Red Fort (stop 2) is locked, "
       + "and the sheet changes how many stops are named Red Fort. Unlock it first."
   )
@@ -155,60 +160,60 @@ test "a sheet that drops a visit to a locked stop is refused, but another stop m
 }
 
 test "a sheet that adds a visit to a locked stop is refused, but another stop may repeat" {
-  var desk = desk_with(four_stops)
+  var desk = desk_with(plain_sheet)
   _ = desk.press("\t{right}12\r\t\t")
-  expect refusal_of(edit desk, four_stops.replace("AIIMS", "Saket→0→0 / AIIMS")).contains(
+  expect refusal_of(edit desk, plain_sheet.replace("AIIMS", "Saket→0→0 / AIIMS")).contains(
     "the journey from Ashram (stop 1) to Saket (stop 3) is locked, "
       + "and the sheet changes how many stops are named Saket."
   )
 
-  expect desk.press(sheet(four_stops.replace("Mehrauli", "AIIMS→0→0 / Mehrauli")))
+  expect desk.press(sheet(plain_sheet.replace("Mehrauli", "AIIMS→0→0 / Mehrauli")))
     .contains("Pasted 5 stops.")
   expect desk.press("\t").contains("1 Ashram 50 ~20 [12] ")
 }
 
 test "a sheet that drops a visit to the marked stop clears the split, and one u brings it back" {
-  var desk = desk_with(ring)
+  var desk = desk_with(ring_sheet)
   _ = desk.press("{down}m")
-  expect not desk.press(sheet(ring_less_a_visit)).contains("Split at")
-  expect typed(desk) == ring_less_a_visit
-  expect desk.press("u").contains("Split at Red Fort (stop 2)") and typed(desk) == ring
+  expect not desk.press(sheet(ring_sheet_less_a_visit)).contains("Split at")
+  expect typed(desk) == ring_sheet_less_a_visit
+  expect desk.press("u").contains("Split at Red Fort (stop 2)") and typed(desk) == ring_sheet
 }
 
 test "a byte-order mark before a sheet isn't part of its first name" {
-  var desk = desk_with(four_stops)
+  var desk = desk_with(plain_sheet)
   _ = desk.press("\t{right}12\r\t\t")
-  expect desk.press(sheet("\u{feff}{four_stops}")).contains("Pasted 4 stops.")
-  expect typed(desk) == four_stops and desk.press("\t").contains("1 Ashram 50 ~20 [12] ")
+  expect desk.press(sheet("\u{feff}{plain_sheet}")).contains("Pasted 4 stops.")
+  expect typed(desk) == plain_sheet and desk.press("\t").contains("1 Ashram 50 ~20 [12] ")
 }
 
 test "a name that was saved with a byte-order mark matches the sheet's once it's retyped" {
-  var saved = copy desk_with(four_stops).state.study.route
+  var saved = copy desk_with(plain_sheet).state.study.route
   saved.replace_stop(0, Stop { ..saved.stops[0], name: "\u{feff}Ashram" })
   var desk = open(saved)
   _ = desk.press("\t{right}12\r\t\t")
-  expect refusal_of(edit desk, "\u{feff}{four_stops}").contains("leaves out")
-  expect desk.press("r\x15Ashram\r" + sheet("\u{feff}{four_stops}")).contains("Pasted 4 stops.")
+  expect refusal_of(edit desk, "\u{feff}{plain_sheet}").contains("leaves out")
+  expect desk.press("r\x15Ashram\r" + sheet("\u{feff}{plain_sheet}")).contains("Pasted 4 stops.")
   expect desk.press("\t").contains("1 Ashram 50 ~20 [12] ")
 }
 
 fn numbered_stops(count: Size) -> List<Text> { List.filled_by(count, at => "S{at + 1}→0→0") }
 
 test "a sheet of 500 stops is taken, since skipped lines don't count" {
-  var desk = desk_with(four_stops)
+  var desk = desk_with(plain_sheet)
   expect desk.press(sheet(numbered_stops(500).join(" /  / ") + " /  / "))
     .contains("Pasted 500 stops.")
 }
 
 test "a sheet of 501 stops is refused, with its size and the limit" {
-  var desk = desk_with(four_stops)
+  var desk = desk_with(plain_sheet)
   _ = desk.press(each("b", ""))
   expect refusal_of(edit desk, numbered_stops(501).join(" /  / "))
     .contains("Nothing was pasted: the sheet has 501 stops, and 500 is the most.")
 }
 
 test "a bad line is reported ahead of a sheet's size, and a lock after it" {
-  var desk = desk_with(four_stops)
+  var desk = desk_with(plain_sheet)
   _ = desk.press("\t20\r\t\t")
   lines = numbered_stops(600).join(" / ")
   expect refusal_of(edit desk, "{lines} / Total").contains("line 601 has too few cells.")
@@ -216,26 +221,26 @@ test "a bad line is reported ahead of a sheet's size, and a lock after it" {
 }
 
 test "after a sheet that matches the route, u doesn't take back an earlier edit" {
-  var desk = desk_with(four_stops)
+  var desk = desk_with(plain_sheet)
   _ = desk.press("\t20\r\t\t")
   before = desk.state.study.route
-  expect desk.press(sheet(four_stops)).contains("Pasted 4 stops. Press u to undo.")
+  expect desk.press(sheet(plain_sheet)).contains("Pasted 4 stops. Press u to undo.")
   expect desk.press("u").contains("Undid") and desk.state.study.route == before
 }
 
 test "a paste into a prompt is just its answer" {
-  var desk = desk_with(four_stops)
+  var desk = desk_with(plain_sheet)
   expect not desk.press("\r{paste("55")}\r").contains("asted")
-  expect typed(desk) == four_stops.replace("Ashram→50", "Ashram→55")
-  _ = desk.press("u{each("a", "r", "\r")}{sheet(three_stops)}{escape}")
-  expect typed(desk) == four_stops
+  expect typed(desk) == plain_sheet.replace("Ashram→50", "Ashram→55")
+  _ = desk.press("u{each("a", "r", "\r")}{sheet(sheet_without_aiims)}{escape}")
+  expect typed(desk) == plain_sheet
 }
 
 test "a paste over the help, on Journeys or on Split does nothing" {
-  var desk = desk_with(four_stops), unpasted = desk_with(four_stops)
+  var desk = desk_with(plain_sheet), unpasted = desk_with(plain_sheet)
   keys = each("?", "\t", "\t\t")
-  expect desk.press(keys + sheet(each(three_stops, "55"))) == unpasted.press(keys)
-  expect typed(desk) == four_stops
+  expect desk.press(keys + sheet(each(sheet_without_aiims, "55"))) == unpasted.press(keys)
+  expect typed(desk) == plain_sheet
 }
 
 test "the welcome and the help mention pasting, and fit 80 by 24" {

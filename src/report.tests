@@ -1,5 +1,7 @@
 import ./estimate
-import ./fixtures { invented_route, route_of, with_balancing }
+import ./fixtures {
+  busy_start_route, invented_route, route_of, short_exit_counts, unsettled_counts, with_balancing,
+}
 import ./route { Count, Route, Stop }
 
 fn csv_for_split(typed: Route, at: Size) -> Text {
@@ -9,7 +11,7 @@ fn csv_for_split(typed: Route, at: Size) -> Text {
 }
 
 test "a comparison has the outcome, the counts and every journey" {
-  typed = route_of([(120, 0), (10, 90), (5, 15), (0, 30)], [(0, 3, 20)])
+  typed = busy_start_route()
   expect csv_for_split(typed, 1).replace("\r\n", "\n") == """
     \u{feff}Split at,B (stop 2)
     Assumption,{assumption}
@@ -89,8 +91,7 @@ test "a stop's name can't run as a formula or break a row" {
 }
 
 test "rough estimates come with a warning" {
-  big = 999_999_999
-  typed = route_of([(big, 0), (big - 1, big - 1), (0, big)])
+  typed = route_of(unsettled_counts)
   expect csv_for_split(typed, 1).contains("the estimates are rough. They still match every count.")
 }
 
@@ -100,7 +101,7 @@ fn balanced_sheet(counts: [(Count, Count)], surveys: [(Size, Size, Count)] = [])
 }
 
 test "a balanced comparison says so, and has both the typed and the balanced counts" {
-  expect balanced_sheet([(50, 0), (30, 18), (20, 27), (0, 45)]).contains("""
+  expect balanced_sheet(short_exit_counts).contains("""
     Assumption|{assumption}
     Counts|Balancing is on, and changed the counts by 10 passengers.
     |
@@ -134,7 +135,8 @@ test "a large adjustment comes with a warning" {
 }
 
 test "rough estimates aren't said to match a count that balancing changed" {
-  big = 999_999_999
-  sheet = balanced_sheet([(big, 1), (big - 1, big - 1), (0, big)])
+  var counts = unsettled_counts
+  counts[0].1 = 1  // Nobody can get off at the first stop, so balancing takes this away.
+  sheet = balanced_sheet(counts)
   expect sheet.contains("by 1 passenger.") and sheet.contains("still match every balanced count.")
 }

@@ -1,5 +1,5 @@
 import ./estimate
-import ./fixtures { invented_route, route_of }
+import ./fixtures { busy_start_counts, invented_route, route_of, worked_example_counts }
 import ./route { Route }
 
 fn table_of(typed: Route) -> JourneyTable { estimate.estimate(typed).accepted }
@@ -7,7 +7,7 @@ fn table_of(typed: Route) -> JourneyTable { estimate.estimate(typed).accepted }
 test "the busier half gains buses, and the quieter half loses them" {
   // Peaks of 120 on one link and 40 on two need 200 bus-links, where an even service gives each
   // 66.7.
-  found = compare(table_of(route_of([(120, 0), (10, 90), (5, 15), (0, 30)])), 1)
+  found = compare(table_of(route_of(busy_start_counts)), 1)
   expect found.riders == 135 and found.changing == 30
   expect found.before
     == Half { first: 0, last: 1, riders: 90, peak: 120, effect: :shorter_wait, service_change: 80 }
@@ -43,7 +43,7 @@ test "a quiet half isn't shown as losing every bus, unless nobody rides it" {
 }
 
 test "broken journeys keep surveys apart from estimates" {
-  accepted = table_of(route_of([(100, 0), (30, 40), (10, 30), (0, 70)], [(1, 3, 5)]))
+  accepted = table_of(route_of(worked_example_counts, [(1, 3, 5)]))
   broken = broken_journeys(accepted, 2)
   expect broken.surveyed == 5 and broken.estimated == 55
   expect broken.journeys.map(((_, figure)) => figure.text()) == ["~55", "[5]"]

@@ -1,15 +1,11 @@
 import ./estimate
-import ./fixtures { invented_route, route_of }
+import ./fixtures { busy_start_route, invented_route }
 import ./folder { CantSave }
 import ./keyboard { down, open, up }
 import ./route { Route }
 
-fn four_stops() -> Route {
-  route_of([(120, 0), (10, 90), (5, 15), (0, 30)], [(0, 3, 20)])
-}
-
 test "each stop shows what a split there would do" {
-  var desk = open(four_stops())
+  var desk = open(busy_start_route())
   screen = desk.press("\t\t")
   expect screen.contains("2 B 90 15 30 █") and screen.contains("3 C 105 5 25 █")
   expect screen.contains("press m to mark")
@@ -69,7 +65,7 @@ test "wherever the list has scrolled to, each stop has its own outcomes" {
 }
 
 test "marking a split shows who gains and who loses" {
-  var desk = open(four_stops())
+  var desk = open(busy_start_route())
   expect desk.press("\t\t{down}m").contains("""
     Today The whole route 135 120
     Gain A to B 90 120 80% more
@@ -82,7 +78,7 @@ test "marking a split shows who gains and who loses" {
 }
 
 test "the split is marked from any screen, and the same key clears it" {
-  var desk = open(four_stops())
+  var desk = open(busy_start_route())
   screen = desk.press("{"\t".repeat(each(0..3))}{down}m")
   expect screen.contains("Split at B (stop 2): 30 of 135 riders would change buses.")
   expect screen.contains("2◆B")
@@ -90,25 +86,25 @@ test "the split is marked from any screen, and the same key clears it" {
 }
 
 test "the route can't be split at its end, and trying keeps the mark" {
-  var desk = open(four_stops())
+  var desk = open(busy_start_route())
   expect desk.press("{down}m{up}m").contains("between its first and last")
   expect desk.state.study.route.split == 1
 }
 
 test "nothing is compared while the counts conflict" {
-  var desk = open(four_stops())
+  var desk = open(busy_start_route())
   screen = desk.press("{down}m11\r\t\t")
   expect screen.contains("once the counts are reconciled") and not screen.contains("would change")
 }
 
 test "while the counts conflict, the screen still says where the mark has moved to" {
-  var desk = open(four_stops())
+  var desk = open(busy_start_route())
   expect desk.press("{down}m11\r\t\t").contains("Split at B (stop 2)")
   expect desk.press("{down}m").contains("Split at C (stop 3)")
 }
 
 test "the table underlines the journeys that the split breaks" {
-  var desk = open(four_stops())
+  var desk = open(busy_start_route())
   _ = desk.press("{down}m\t")
   runs = desk.frame().runs().flat_map(row => row)
   cells = runs.filter(run => run.text.starts_with("~") or run.text.starts_with("["))
@@ -116,7 +112,7 @@ test "the table underlines the journeys that the split breaks" {
 }
 
 test "a comparison can't be saved without a mark, or while the counts conflict" {
-  var desk = open(four_stops())
+  var desk = open(busy_start_route())
   expect desk.press("s").contains("Mark a split with m")
   expect desk.press("{down}ms").contains("Saved the comparison")
   expect desk.press("11\rs").contains("Reconcile the counts before")
@@ -136,6 +132,6 @@ test "on a short screen, the comparison doesn't hide that saving failed" {
 }
 
 test "on a short screen, the comparison leaves the selected stop in sight" {
-  var desk = open(four_stops(), (80, each(10..=24)))
+  var desk = open(busy_start_route(), (80, each(10..=24)))
   expect desk.press("\t\t{down}m{down}").contains("3 C 105 5 25") and desk.highlights() == ["C"]
 }

@@ -1,12 +1,9 @@
 // Types numbers at the interface as one would in a spreadsheet, with other keys than Enter after
 // them.
-import ./fixtures { plain_route, route_of }
+import ./fixtures { plain_counts, plain_route, route_of }
 import ./keyboard {
   ctrl_up, down, escape, open, page_down, page_up, paste, right, shift_down, shift_tab, up,
 }
-import ./route { Count }
-
-const four_stops: [(Count, Count); 4] = [(50, 0), (30, 20), (20, 30), (0, 50)]
 
 test "each prompt says which stop or journey it's about" {
   var desk = open(plain_route())
@@ -26,14 +23,14 @@ test "each prompt says which stop or journey it's about" {
 }
 
 test "Tab enters a count, and goes on to the next" {
-  var desk = open(route_of(four_stops))
+  var desk = open(route_of(plain_counts))
   _ = desk.press("55\t0\t30\t25\r")
   expect desk.state.study.route == route_of([(55, 0), (30, 25), (20, 30), (0, 50)])
   expect desk.state.screen is :counts and desk.state.study.route.loads()[..3] == [55, 60, 50]
 }
 
 test "Down enters a count, as an edit of its own, and goes to the one below" {
-  var desk = open(route_of(four_stops))
+  var desk = open(route_of(plain_counts))
   _ = desk.press("60{down}20\r")
   expect desk.state.study.route == route_of([(60, 0), (20, 20), (20, 30), (0, 50)])
   _ = desk.press("u")
@@ -48,19 +45,19 @@ test "Up enters a count, and goes to the one above" {
 }
 
 test "Up or Down with Shift or Ctrl does nothing, so the number goes on" {
-  var desk = open(route_of(four_stops))
+  var desk = open(route_of(plain_counts))
   _ = desk.press("5{shift_down}{ctrl_up}5\r")
   expect desk.state.study.route == route_of([(55, 0), (30, 20), (20, 30), (0, 50)])
 }
 
 test "Tab refuses what isn't a number, and leaves it in the prompt" {
-  var desk = open(route_of(four_stops))
+  var desk = open(route_of(plain_counts))
   expect desk.press("5x\t").contains("Type a whole number")
-  expect desk.state.prompt?.answer == "5x" and desk.state.study.route == route_of(four_stops)
+  expect desk.state.prompt?.answer == "5x" and desk.state.study.route == route_of(plain_counts)
 }
 
 test "Tab locks a survey, and goes on to the journey on its right" {
-  var desk = open(route_of(four_stops))
+  var desk = open(route_of(plain_counts))
   expect desk.press("\t20\t12\r").contains("1 A 50 [20] [12] ~18\n2 B 30 ~18 ~12\n")
 }
 
@@ -77,7 +74,7 @@ test "from any cell, two numbers with moving keys between them are never saved a
   place = each("", "\t") + down.repeat(each(0..4)) + right.repeat(each(0..3))
   for first in moving_keys {
     for second in ["", "\t", up, down] {
-      var desk = open(route_of(four_stops))
+      var desk = open(route_of(plain_counts))
       _ = desk.press("{place}61{first}{second}72\r")
       typed = desk.state.study.route
       figures = typed.stops.flat_map(stop => [stop.on, stop.off]) + typed.surveys.values()
@@ -90,16 +87,16 @@ test "from any cell, two numbers with moving keys between them are never saved a
 test "a moving key refuses just as Enter does, and nothing moves" {
   answer = each("", "5x", "-3", "1000000000", paste("50\t20"))
   keys = "{each("", "\t")}{down}\r{answer}"
-  var desk = open(route_of(four_stops)), entered = open(route_of(four_stops))
+  var desk = open(route_of(plain_counts)), entered = open(route_of(plain_counts))
   screen = desk.press(keys + each(moving_keys))
   expect screen == entered.press("{keys}\r") and screen.contains("Type a whole number")
   expect desk.highlights() == entered.highlights() and desk.state.prompt == entered.state.prompt
-  expect desk.state.study.route == route_of(four_stops)
+  expect desk.state.study.route == route_of(plain_counts)
 }
 
 test "a moving key does nothing while a name is being typed" {
   keys = "{down}{each("a", "i", "r")}12"
-  var desk = open(route_of(four_stops)), unmoved = open(route_of(four_stops))
+  var desk = open(route_of(plain_counts)), unmoved = open(route_of(plain_counts))
   expect desk.press(keys + each(moving_keys)) == unmoved.press(keys)
   expect desk.press("3\r") == unmoved.press("3\r")
 }

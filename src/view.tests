@@ -1,9 +1,12 @@
 // What has to hold on every screen, whatever is typed.
 import unicode
-import ./fixtures { invented_route, plain_route, route_of, with_balancing }
+import ./fixtures {
+  invented_route, plain_route, route_of, short_exit_counts, too_large_counts, unsettled_counts,
+  with_balancing,
+}
 import ./folder { CantSave }
 import ./keyboard {
-  alt, down, end, escape, home, left, open, page_down, page_up, right, shift_tab, up,
+  alt, delete, down, end, escape, home, left, open, page_down, page_up, right, shift_tab, up,
 }
 import ./route { Count, Route }
 
@@ -186,8 +189,7 @@ test "at no width does any screen show part of a number in a stop's name" {
 
 test "a screen with room for its messages shows each of them, whatever is above them" {
   // These counts don't settle, so there's a warning about the estimates too.
-  big = max_count
-  var typed = route_of([(big, 0), (big - 1, big - 1), (0, big)])
+  var typed = route_of(unsettled_counts)
   typed.mark_split(1)
   var desk = open(typed)
   desk.state.save_route((_, _) => fail CantSave { reason: "the disk is full" })
@@ -299,7 +301,7 @@ fn balanced_screen(counts: [(Count, Count)], surveys: [(Size, Size, Count)] = []
 }
 
 test "every screen says how far the counts were balanced, and just a tenth isn't large" {
-  screen = balanced_screen([(50, 0), (30, 18), (20, 27), (0, 45)])
+  screen = balanced_screen(short_exit_counts)
   expect screen.contains("Balancing is on, and changed the counts by 10 passengers.")
   expect screen.contains("matches every balanced count") and not screen.contains("every count")
   expect not screen.contains("Large adjustment")
@@ -308,7 +310,7 @@ test "every screen says how far the counts were balanced, and just a tenth isn't
 test "every screen warns if the counts changed by more than a tenth of the typed boardings" {
   (screen, passengers) = match each(0..5) {
     0 => (balanced_screen([(10, 0), (50, 20), (40, 20), (0, 40)]), 40)
-    1 => (balanced_screen([(50, 0), (30, 18), (20, 27), (0, 45)], [(0, 1, 12)]), 22)
+    1 => (balanced_screen(short_exit_counts, [(0, 1, 12)]), 22)
     2 => (balanced_screen([(10, 3), (20, 0), (7, 30)], [(0, 2, 15)]), 20)
     3 => (balanced_screen([(99, 0), (0, 89)]), 10)
     else => (balanced_screen([(99, 0), (0, 109)], [(0, 1, 109)]), 10)
@@ -324,7 +326,7 @@ test "every screen says so if balancing changed nothing, even with no stops" {
 }
 
 test "every screen names a count that would be too large, and has no estimates" {
-  screen = balanced_screen([(max_count, 0), (1, 0), (0, 5)])
+  screen = balanced_screen(too_large_counts)
   expect screen.contains(
     "Balancing is on, but the balanced exits at C (stop 3) would be too large."
   )
@@ -333,13 +335,13 @@ test "every screen names a count that would be too large, and has no estimates" 
 }
 
 test "no comparison is saved while a count would be too large" {
-  var desk = open(with_balancing(route_of([(max_count, 0), (1, 0), (0, 5)])))
+  var desk = open(with_balancing(route_of(too_large_counts)))
   screen = desk.press("{down}ms")
   expect screen.contains("not compared yet") and screen.contains("Reconcile the counts before")
 }
 
 test "the split follows the balanced counts" {
-  var desk = open(with_balancing(route_of([(50, 0), (30, 18), (20, 27), (0, 45)])))
+  var desk = open(with_balancing(route_of(short_exit_counts)))
   screen = desk.press("\t\t{down}m")
   expect screen.contains("30 of 100 riders would change buses")
   expect screen.contains("Today The whole route 100 60")
@@ -373,7 +375,7 @@ test "with five-digit counts and every message of balancing, 80 by 24 leaves not
 }
 
 test "a conflict mentions b, which balances the counts on any screen, and can be undone" {
-  var desk = open(route_of([(50, 0), (30, 18), (20, 27), (0, 45)]))
+  var desk = open(route_of(short_exit_counts))
   conflict = desk.press("\t".repeat(each(0..3)))
   expect conflict.contains("In all, 100 got on but 90 got off. Press b to balance.")
   expect not conflict.contains("Balancing") and not conflict.contains("*")
