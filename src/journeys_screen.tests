@@ -2,7 +2,7 @@ import ./fixtures {
   invented_route, miscounted_route, plain_route, route_of, short_exit_counts, with_balancing,
   worked_example_counts,
 }
-import ./keyboard { Desk, delete, down, end, left, open, right, up, word_at }
+import ./keyboard { Desk, delete, down, end, left, open, right, shift_tab, up, word_at }
 
 fn open_worked_example(surveys: [(Size, Size, route.Count)] = []) -> Desk {
   var desk = open(route_of(worked_example_counts, surveys))
@@ -47,7 +47,7 @@ test "the Delete key unlocks a journey as d does, and one u locks it again" {
 
 test "a stop with a locked journey can't be deleted" {
   var desk = open_worked_example([(0, 1, 40)])
-  expect desk.press("\x1b[Zd").contains("That stop has locked journeys.")
+  expect desk.press("{shift_tab}d").contains("That stop has locked journeys.")
   expect desk.state.study.route.stops.size == 4
 }
 

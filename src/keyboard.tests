@@ -19,6 +19,8 @@ pub const backspace = "\x7f"
 pub const delete = "\x1b[3~"
 pub const shift_down = "\x1b[1;2B"
 pub const ctrl_up = "\x1b[1;5A"
+pub const ctrl_c = "\x03"
+pub const ctrl_u = "\x15"
 
 // What most terminals send when this key is pressed with Alt.
 pub fn alt(key: Str) -> Text { escape + key }

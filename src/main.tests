@@ -5,7 +5,7 @@ import server/scenarios {
   write_file,
 }
 import ./fixtures { plain_counts, route_of, short_exit_counts, with_balancing, with_names }
-import ./keyboard { alt, down, end, escape, left, paste, right }
+import ./keyboard { alt, ctrl_c, down, end, escape, left, paste, right }
 import ./report
 import ./route { Count, Route }
 import ./study { Study }
@@ -117,7 +117,7 @@ test "a route that's too long to paste still opens, and can be added to" with sc
 test "Ctrl-C keeps the edits, and isn't a success" with scenarios {
   with_route(route_of([(5, 0), (0, 5)]), () => {
     program = start()
-    program.type_text("6\r\x03")
+    program.type_text("6\r{ctrl_c}")
     expect program.wait_for_exit(1s) == 130 and saved_route() == route_of([(6, 0), (0, 5)])
   })
 }
@@ -227,7 +227,7 @@ type Departure = quit | ctrl_c | terminated | hung_up | input_closed
 fn leave(program: HostProcess, how: Departure) {
   match how {
     :quit => program.type_text("q")
-    :ctrl_c => program.type_text("\x03")
+    :ctrl_c => program.type_text(ctrl_c)
     :terminated => program.signal(:term)
     :hung_up => program.signal(:hup)
     :input_closed => program.close_input()
@@ -296,8 +296,8 @@ test "each comparison gets a file of its own" with scenarios {
   with_route(route_of([(9, 0), (0, 2), (0, 3), (0, 4)]), () => {
     write_file("534/comparison-1.csv", "last week's")
     program = start()
-    press(program, "\x1b[Bms", "comparison-2.csv")
-    press(program, "\x1b[Bms", "comparison-3.csv")
+    press(program, "{down}ms", "comparison-2.csv")
+    press(program, "{down}ms", "comparison-3.csv")
     expect read_file("534/comparison-1.csv") == "last week's"
     expect read_file("534/comparison-2.csv") is some(csv) and csv.contains("Must change buses,7")
     expect read_file("534/comparison-3.csv") is some(csv) and csv.contains("Must change buses,4")
@@ -350,7 +350,7 @@ test "whatever fails, a comparison is whole or missing, and is there if the scre
 test "a comparison that can't be saved is reported" with scenarios {
   with_route(route_of([(9, 0), (0, 2), (0, 7)]), () => {
     program = start()
-    press(program, "\x1b[Bm", "Split at")
+    press(program, "{down}m", "Split at")
     fill_disk()
     press(program, "s", "The comparison wasn't saved")
     expect read_file("534/comparison-1.csv") is none

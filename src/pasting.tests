@@ -1,8 +1,8 @@
 // Pastes sheets at the interface. In these, → stands for a tab and " / " for the end of a line.
 import ./app { App }
 import ./fixtures { plain_names, plain_route, route_of, short_exit_counts, with_names }
-import ./keyboard { Desk, down, end, escape, open, paste, right }
-import ./route { Route, Stop }
+import ./keyboard { Desk, ctrl_u, down, end, escape, home, open, paste, right, shift_tab }
+import ./route { Count, Journey, Route, Stop }
 
 const plain_sheet = "Ashram→50→0 / AIIMS→30→20 / Saket→20→30 / Mehrauli→0→50"
 const sheet_without_aiims = "Ashram→40→0 / Saket→20→10 / Mehrauli→0→50"
@@ -17,6 +17,16 @@ fn desk_with(lines: Str) -> Desk {
   var desk = open(Route.new())
   _ = desk.press(sheet(lines))
   desk
+}
+
+// Goes from Counts to Journeys and back, to lock the earliest journey between stops of these names.
+fn lock(edit desk: Desk, origin: Str, destination: Str, riders: Count) {
+  stops = desk.state.study.route.stops
+  from = stops.find_where(stop => stop.name == origin) else panic("the origin isn't a stop")
+  between = stops[from + 1..].find_where(stop => stop.name == destination)
+    else panic("the destination isn't a later stop")
+  _ = desk.press("\t{home}{down.repeat(from)}{right.repeat(between)}{riders}\r{shift_tab}")
+  expect desk.state.study.route.surveys.get(Journey { from, to: from + 1 + between }) == riders
 }
 
 fn text_of(route: Route) -> Text {
@@ -71,7 +81,8 @@ test "a paste selects the first stop's On, wherever the selection was" {
 
 test "a lock and the split follow their stops past a new one" {
   var desk = desk_with(plain_sheet)
-  _ = desk.press("{down}m\t{right}12\r\t\t")
+  _ = desk.press("{down}m")
+  lock(edit desk, "Ashram", "Saket", 12)
   screen =
     desk.press(sheet("Ashram→50→0 / Moolchand→10→0 / AIIMS→30→20 / Saket→20→30 / Mehrauli→0→60"))
 
@@ -102,7 +113,7 @@ test "pasted counts needn't agree, and balancing stays as it was" {
 
 test "on a ring route, a lock stays with the second stop of a name" {
   var desk = desk_with("ISBT→10→0 / Red Fort→5→4 / ISBT→0→11")
-  _ = desk.press("\t{down}5\r\t\t")
+  lock(edit desk, "Red Fort", "ISBT", 5)
   screen = desk.press(sheet("ISBT→20→0 / Red Fort→5→8 / Delhi Gate→0→7 / ISBT→0→10") + "\t")
   expect screen.contains("1 ISBT 20 ~8 ~7 ~5\n2 Red Fort 5 ~0 [5]\n")
 }
@@ -135,7 +146,7 @@ test "a sheet that would lose a lock is refused, until that's unlocked" {
   )
 
   var desk = desk_with(plain_sheet)
-  _ = desk.press("\t20\r\t\t")
+  lock(edit desk, "Ashram", "AIIMS", 20)
   before = desk.state.study.route
   expect desk.press(sheet(lines))
     .replace("\n", " ")
@@ -144,12 +155,13 @@ test "a sheet that would lose a lock is refused, until that's unlocked" {
         + "and the sheet {reason}. Unlock it first."
     )
   expect desk.state.study.route == before
-  expect desk.press("\td\t\t" + sheet(lines)).contains("Pasted") and typed(desk) == lines
+  _ = desk.press("\td{shift_tab}")  // The locked journey is still selected, so d unlocks it.
+  expect desk.press(sheet(lines)).contains("Pasted") and typed(desk) == lines
 }
 
 test "a sheet that drops a visit to a locked stop is refused, but another stop may go" {
   var desk = desk_with(ring_sheet)
-  _ = desk.press("\t4\r\t\t")
+  lock(edit desk, "ISBT", "Red Fort", 4)
   expect refusal_of(edit desk, ring_sheet_less_a_visit).contains(
     "Nothing was pasted: the journey from ISBT (stop 1) to Red Fort (stop 2) is locked, "
       + "and the sheet changes how many stops are named Red Fort. Unlock it first."
@@ -161,7 +173,7 @@ test "a sheet that drops a visit to a locked stop is refused, but another stop m
 
 test "a sheet that adds a visit to a locked stop is refused, but another stop may repeat" {
   var desk = desk_with(plain_sheet)
-  _ = desk.press("\t{right}12\r\t\t")
+  lock(edit desk, "Ashram", "Saket", 12)
   expect refusal_of(edit desk, plain_sheet.replace("AIIMS", "Saket→0→0 / AIIMS")).contains(
     "the journey from Ashram (stop 1) to Saket (stop 3) is locked, "
       + "and the sheet changes how many stops are named Saket."
@@ -182,7 +194,7 @@ test "a sheet that drops a visit to the marked stop clears the split, and one u 
 
 test "a byte-order mark before a sheet isn't part of its first name" {
   var desk = desk_with(plain_sheet)
-  _ = desk.press("\t{right}12\r\t\t")
+  lock(edit desk, "Ashram", "Saket", 12)
   expect desk.press(sheet("\u{feff}{plain_sheet}")).contains("Pasted 4 stops.")
   expect typed(desk) == plain_sheet and desk.press("\t").contains("1 Ashram 50 ~20 [12] ")
 }
@@ -191,9 +203,10 @@ test "a name that was saved with a byte-order mark matches the sheet's once it's
   var saved = copy desk_with(plain_sheet).state.study.route
   saved.replace_stop(0, Stop { ..saved.stops[0], name: "\u{feff}Ashram" })
   var desk = open(saved)
-  _ = desk.press("\t{right}12\r\t\t")
+  lock(edit desk, "\u{feff}Ashram", "Saket", 12)
   expect refusal_of(edit desk, "\u{feff}{plain_sheet}").contains("leaves out")
-  expect desk.press("r\x15Ashram\r" + sheet("\u{feff}{plain_sheet}")).contains("Pasted 4 stops.")
+  expect desk.press("r{ctrl_u}Ashram\r" + sheet("\u{feff}{plain_sheet}"))
+    .contains("Pasted 4 stops.")
   expect desk.press("\t").contains("1 Ashram 50 ~20 [12] ")
 }
 
@@ -214,7 +227,7 @@ test "a sheet of 501 stops is refused, with its size and the limit" {
 
 test "a bad line is reported ahead of a sheet's size, and a lock after it" {
   var desk = desk_with(plain_sheet)
-  _ = desk.press("\t20\r\t\t")
+  lock(edit desk, "Ashram", "AIIMS", 20)
   lines = numbered_stops(600).join(" / ")
   expect refusal_of(edit desk, "{lines} / Total").contains("line 601 has too few cells.")
   expect refusal_of(edit desk, lines).contains("the sheet has 600 stops")
@@ -222,7 +235,7 @@ test "a bad line is reported ahead of a sheet's size, and a lock after it" {
 
 test "after a sheet that matches the route, u doesn't take back an earlier edit" {
   var desk = desk_with(plain_sheet)
-  _ = desk.press("\t20\r\t\t")
+  lock(edit desk, "Ashram", "AIIMS", 20)
   before = desk.state.study.route
   expect desk.press(sheet(plain_sheet)).contains("Pasted 4 stops. Press u to undo.")
   expect desk.press("u").contains("Undid") and desk.state.study.route == before

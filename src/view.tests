@@ -240,7 +240,7 @@ test "the help takes every key until it's closed" {
 // it. Alt with Esc is left out, since that's just Esc twice.
 fn alt_keys() -> List<Text> {
   var keys = List.filled_by(128, code => "{Char(u8(code))}").filter(key => key != escape)
-  keys.extend(["é", up, down, left, right, home, end, page_up, page_down, "\x1b[3~", shift_tab])
+  keys.extend(["é", up, down, left, right, home, end, page_up, page_down, delete, shift_tab])
   codes = ["1;3A", "1;3B", "1;3C", "1;3D", "1;3F", "1;3H", "3;3~", "5;3~", "6;3~", "13;3u", "27;3u"]
   keys.map(key => alt(key)) + codes.map(code => "\x1b[{code}")
 }
