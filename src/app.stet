@@ -19,9 +19,8 @@ pub table Screen | title: Str {
 pub type Question = new_stop(at: Size) | name | count | survey
 pub data Prompt { question: Question, answer: Text = "" }
 
-// Where to go once a number is entered. On Counts, `onward` and `across` both go to the next count.
-// On Journeys, `onward` stays on the journey that was locked.
-pub type Heading = onward | across | up | down
+// Where the selection goes once an answer is entered.
+pub type Heading = stay | up | down | right | next_count
 
 pub type Notice = done(Text) | refused(Text)
 
@@ -125,7 +124,7 @@ pub fn App.ask(edit self, question: Question, answer: Str = "") {
 }
 
 // Acts on what was typed. An answer that's refused stays in the prompt, to be corrected.
-pub fn App.submit(edit self, heading: Heading = :onward) {
+pub fn App.submit(edit self, heading: Heading) {
   prompt = @prompt else return
   answer = unicode.trim(prompt.answer)
   match prompt.question {
@@ -136,18 +135,18 @@ pub fn App.submit(edit self, heading: Heading = :onward) {
   }
 
   @prompt = none
-  @move_on(prompt.question, heading)
+  @move_on(heading)
 }
 
-fn App.move_on(edit self, answered: Question, heading: Heading) {
+fn App.move_on(edit self, heading: Heading) {
   claim identical(self, App { ..old self, row: @row, side: @side, journey: @journey })
 
   match heading {
+    :stay => {}
     :up => @move(-1, 0)
     :down => @move(1, 0)
-    :onward | :across if answered is :count => @select_next_count()
-    :across => @move(0, 1)
-    :onward => {}
+    :right => @move(0, 1)
+    :next_count => @select_next_count()
   }
 }
 
@@ -193,7 +192,9 @@ pub fn App.undo(edit self) {
 fn App.adopt(edit self, take changed: Route) {
   @study = Frozen.of(Study.new(changed))
   @saving = :due
-  @move(0, 0)
+
+  // The route may now have fewer stops, so this brings the selection back inside it.
+  @select(@row, @journey.from, @journey.to)
 }
 
 fn App.replace_stop(edit self, stop: Stop) {

@@ -2,7 +2,7 @@
 import io
 import extra/term_ui as ui
 import extra/tui { Style }
-import ./app { App, Question, Screen }
+import ./app { App, Heading, Question, Screen }
 import ./changes
 import ./counts_screen
 import ./drawing {
@@ -153,7 +153,8 @@ fn notice_line(state: App, columns: Size) {
 }
 
 fn prompt_line(edit state: App, columns: Size) {
-  label = question_text(state, state.prompt?.question else return)
+  question = state.prompt?.question else return
+  label = question_text(state, question)
   var is_submitted = false
 
   // The question makes way for a gap, the cursor and as much of the answer as a count can take.
@@ -165,18 +166,25 @@ fn prompt_line(edit state: App, columns: Size) {
     }
   })
 
-  if is_submitted { state.submit() }
-  if state.prompt?.question is some(:count | :survey) { handle_number_endings(edit state) }
+  if is_submitted { state.submit(after_enter(question)) }
+  if question is :count | :survey { handle_number_endings(edit state, question) }
   if ui.is_pressed(:escape, help: "cancel") { state.prompt = none }
 }
 
+fn after_enter(question: Question) -> Heading {
+  if question is :count { :next_count } else { :stay }
+}
+
 // As in a spreadsheet, a key that leaves the cell enters the number.
-fn handle_number_endings(edit state: App) {
-  if ui.is_pressed(:tab) { state.submit(:across) }
+fn handle_number_endings(edit state: App, question: Question) {
+  if ui.is_pressed(:tab) {
+    state.submit(if question is :count { :next_count } else { :right })
+  }
+
   if ui.is_pressed(:up) { state.submit(:up) }
   if ui.is_pressed(:down) { state.submit(:down) }
   if ui.is_pressed(:tab, mods: :shift) or ui.is_pressed(:page_up) or ui.is_pressed(:page_down) {
-    state.submit()
+    state.submit(after_enter(question))
   }
 }
 
