@@ -4,10 +4,11 @@ import extra/tui { Frame, Style }
 import ./app { App }
 import ./changes { Reading }
 import ./drawing {
-  bad, bar, count_style, muted, number_keys, plain, put_left, put_right, put_stop, selected_if,
-  shorten, strong, widest, window,
+  bad, bar, count_style, muted, plain, put_left, put_right, put_stop, selected_if, shorten, strong,
+  widest, window,
 }
 import ./route { Side }
+import ./typing
 
 const min_name_width = 10
 const max_name_width = 24
@@ -43,9 +44,7 @@ pub fn handle_keys(edit state: App) {
 
   if ui.is_pressed(:char('d'), help: "delete") { state.remove_stop() }
   if ui.is_pressed(:enter) { state.ask(:count) }
-  for key in number_keys.chars {
-    if ui.is_pressed(:char(key)) { state.ask(:count, "{key}") }
-  }
+  typing.on_number_key(key => state.ask(:count, key))
 }
 
 pub fn draw(edit frame: Frame, state: App) {

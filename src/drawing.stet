@@ -1,4 +1,4 @@
-// The styles, keys and small drawing jobs that the screens share.
+// The styles and small drawing jobs that the screens share.
 import unicode
 import extra/term_ui as ui
 import extra/tui { Frame, Run, Style }
@@ -13,10 +13,6 @@ pub const good = Style { color: :green }
 pub const warning = Style { color: :yellow }
 pub const crossing = Style { color: :magenta }
 pub const bad = Style { color: :red, bold: true }
-
-// The keys that begin typing a number. A sign or a point does too, so that -3 is refused and isn't
-// taken as 3.
-pub const number_keys = "0123456789-.,"
 
 pub fn figure_style(figure: Figure) -> Style {
   match figure {

@@ -3,11 +3,12 @@ import extra/term_ui as ui
 import extra/tui { Frame, Style }
 import ./app { App }
 import ./drawing {
-  count_style, figure_style, muted, number_keys, plain, put_left, put_right, put_stop, shorten,
-  strong, widest, window,
+  count_style, figure_style, muted, plain, put_left, put_right, put_stop, shorten, strong, widest,
+  window,
 }
 import ./route { Journey, Side }
 import ./study { Study }
+import ./typing
 
 const name_width = 15
 const header_rows = 2
@@ -18,9 +19,7 @@ pub fn handle_keys(edit state: App) {
 
   if ui.is_pressed(:enter, help: "lock") { state.ask_for_survey("") }
   if ui.is_pressed(:char('d'), help: "unlock") or ui.is_pressed(:delete) { state.unlock() }
-  for key in number_keys.chars {
-    if ui.is_pressed(:char(key)) { state.ask_for_survey("{key}") }
-  }
+  typing.on_number_key(key => state.ask_for_survey(key))
 }
 
 pub fn draw(edit frame: Frame, state: App) {

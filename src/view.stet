@@ -2,12 +2,11 @@
 import io
 import extra/term_ui as ui
 import extra/tui { Style }
-import ./app { App, Heading, Question, Screen }
+import ./app { App, Screen }
 import ./changes
 import ./counts_screen
 import ./drawing {
-  bad, crossing, figure_style, good, muted, paragraph, plain, selected_if, shorten, strong, warning,
-  widest,
+  bad, crossing, figure_style, good, muted, paragraph, plain, selected_if, strong, warning,
 }
 import ./help
 import ./journeys_screen
@@ -15,6 +14,7 @@ import ./route { max_count }
 import ./split
 import ./split_screen
 import ./study { Study }
+import ./typing
 
 const page_rows = 10
 
@@ -25,7 +25,7 @@ pub fn show(edit state: App, save_report: fn(Str) -> Text fails io.Error) {
     false
   })
 
-  if state.prompt is none { handle_keys(edit state, save_report) }
+  handle_keys(edit state, save_report)
 
   // Nothing is drawn behind the help, since its edge could fall in the middle of a figure.
   if state.is_showing_help { return help.dialog(edit state.is_showing_help) }
@@ -47,12 +47,14 @@ pub fn show(edit state: App, save_report: fn(Str) -> Text fails io.Error) {
     status_line(state.study, columns)
     if state.saving is :failed(reason) { paragraph("Not saved: {reason}", columns, bad) }
     notice_line(state, columns)
-    prompt_line(edit state, columns)
+    if typing.prompt_line(edit state, columns) { typing.handle_enter(edit state) }
     ui.key_help()
   }))
 }
 
 fn handle_keys(edit state: App, save_report: fn(Str) -> Text fails io.Error) {
+  if state.prompt?.question is some(question) { return typing.handle_keys(edit state, question) }
+
   if ui.is_pressed(:char('?'), help: "help") { state.is_showing_help = true }
   if ui.is_pressed(:char('q'), help: "quit") { ui.quit() }
   if ui.is_pressed(:tab, help: "screen") { state.switch_screen(1) }
@@ -149,50 +151,5 @@ fn notice_line(state: App, columns: Size) {
     some(:done(text)) => paragraph(text, columns, good)
     some(:refused(text)) => paragraph(text, columns, bad)
     none => {}
-  }
-}
-
-fn prompt_line(edit state: App, columns: Size) {
-  question = state.prompt?.question else return
-  label = question_text(state, question)
-  var is_submitted = false
-
-  // The question makes way for a gap, the cursor and as much of the answer as a count can take.
-  answer_width = min(state.prompt?.answer.size else 0, widest([max_count])) + 2
-  ui.row(gap: 1, () => {
-    ui.label(shorten(label, columns - answer_width), style: strong)
-    if edit state.prompt is some(prompt) {
-      is_submitted = ui.text_input("answer", edit prompt.answer)
-    }
-  })
-
-  if is_submitted { state.submit(after_enter(question)) }
-  if question is :count | :survey { handle_number_endings(edit state, question) }
-  if ui.is_pressed(:escape, help: "cancel") { state.prompt = none }
-}
-
-fn after_enter(question: Question) -> Heading {
-  if question is :count { :next_count } else { :stay }
-}
-
-// As in a spreadsheet, a key that leaves the cell enters the number.
-fn handle_number_endings(edit state: App, question: Question) {
-  if ui.is_pressed(:tab) {
-    state.submit(if question is :count { :next_count } else { :right })
-  }
-
-  if ui.is_pressed(:up) { state.submit(:up) }
-  if ui.is_pressed(:down) { state.submit(:down) }
-  if ui.is_pressed(:tab, mods: :shift) or ui.is_pressed(:page_up) or ui.is_pressed(:page_down) {
-    state.submit(after_enter(question))
-  }
-}
-
-fn question_text(state: App, question: Question) -> Text {
-  match question {
-    :new_stop(at) => "Name of the new stop {at + 1}:"
-    :name => "Name of stop {state.row + 1}:"
-    :count => "Got {state.side.name} at stop {state.row + 1}:"
-    :survey => "Riders surveyed from stop {state.journey.from + 1} to stop {state.journey.to + 1}:"
   }
 }
