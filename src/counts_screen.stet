@@ -4,15 +4,21 @@ import extra/tui { Frame, Style }
 import ./app { App }
 import ./changes { Reading }
 import ./drawing {
-  bad, bar, count_style, muted, plain, put_left, put_right, put_stop, selected_if, shorten, strong,
-  widest, window,
+  bad, bar, count_style, muted, name_column, plain, put_left, put_right, put_stop, selected_if,
+  shorten, strong, widest, window,
 }
-import ./route { Side }
+import ./route { Route, Side }
 import ./typing
 
 const min_name_width = 10
 const max_name_width = 24
+const min_count_width = 7
 const typed_heading = "(typed)"
+const load_heading = "Load"
+
+// A count may have a star, and its highlight takes in a space on each side.
+const count_margin = " * ".size
+const typed_margin = "()".size
 
 const welcome = """
   Enter how many people got on and off at each stop, in the order that the
@@ -47,64 +53,100 @@ pub fn handle_keys(edit state: App) {
   typing.on_number_key(key => state.ask(:count, key))
 }
 
+// On, Off and the load each take `count_width`. `typed_width` is the room after On and after Off
+// for what was typed, and is 0 while balancing is off.
+data Columns { name_at: Size, name_width: Size, count_width: Size, typed_width: Size = 0 }
+
+fn Columns.on_end(self) -> Int { @name_at + @name_width + @count_width }
+fn Columns.off_end(self) -> Int { @on_end() + @typed_width + @count_width }
+fn Columns.load_end(self) -> Int { @off_end() + @typed_width + @count_width }
+
+data Totals { on: Reading, off: Reading }
+
+fn fit_columns(typed: Route, totals: Totals, screen_width: Size) -> Columns {
+  // No count or load has more digits than the totals.
+  digits = widest([totals.on.typed, totals.on.in_use, totals.off.typed, totals.off.in_use])
+  var columns = Columns {
+    name_at: name_column(typed),
+    name_width: max_name_width,
+    count_width: max(digits + count_margin, min_count_width),
+  }
+
+  if typed.is_balancing {
+    columns.typed_width = max(digits + typed_margin, typed_heading.size)
+
+    // The names give way if need be, so that the loads stop short of the screen's last column.
+    overflow = columns.load_end() - (screen_width - 1)
+    columns.name_width = (max_name_width - overflow).clamp(min_name_width, max_name_width)
+  }
+
+  columns
+}
+
 pub fn draw(edit frame: Frame, state: App) {
-  stops = state.study.route.stops
-  if stops.is_empty() {
+  stop_count = state.study.route.stops.size
+  if stop_count == 0 {
     for y, line in welcome.lines() { frame.put(0, y + 1, line, plain) }
     return
   }
 
+  totals = Totals { on: state.study.total(:on), off: state.study.total(:off) }
+  columns = fit_columns(state.study.route, totals, frame.columns)
+
+  // The headings and the totals take a row each.
+  (first, end) = window(stop_count, state.row, frame.rows - 2)
+  draw_headings(edit frame, columns)
+  draw_stops(edit frame, columns, state, first, end)
+  draw_totals(edit frame, columns, end - first + 1, stop_count, totals)
+}
+
+fn draw_headings(edit frame: Frame, columns: Columns) {
+  frame.put(columns.name_at, 0, "Stop", muted)
+  put_right(edit frame, columns.on_end(), 0, "On ", muted)
+  put_right(edit frame, columns.off_end(), 0, "Off ", muted)
+
+  // This word ends where the loads do, and any others run on over their bars.
+  load_at = columns.load_end() - load_heading.size
+  if columns.typed_width > 0 {
+    frame.put(columns.on_end(), 0, typed_heading, muted)
+    frame.put(columns.off_end(), 0, typed_heading, muted)
+    frame.put(load_at, 0, load_heading, muted)
+  } else {
+    frame.put(load_at, 0, "{load_heading} to the next stop", muted)
+  }
+}
+
+fn draw_stops(edit frame: Frame, columns: Columns, state: App, first: Size, end: Size) {
   current = state.study
   loads = current.in_use().loads()
   peak = loads.max() else 0
-  (total_on, total_off) = (current.total(:on), current.total(:off))
-  digits = widest([total_on.typed, total_on.in_use, total_off.typed, total_off.in_use])
-  width = max(digits + 3, 7)
-  name_at = widest([stops.size]) + 1
-
-  // With balancing on, each count has room for its typed figure, and the names give way if need be.
-  is_balancing = current.route.is_balancing
-  typed_width = if is_balancing { max(digits + 2, typed_heading.size) } else { 0 }
-  spare = frame.columns - 1 - name_at - 3 * width - 2 * typed_width
-  name_width = if is_balancing {
-    spare.clamp(min_name_width, max_name_width)
-  } else {
-    max_name_width
-  }
-
-  on_end = name_at + name_width + width
-  off_end = on_end + typed_width + width
-  load_end = off_end + typed_width + width
-
-  frame.put(name_at, 0, "Stop", muted)
-  put_right(edit frame, on_end, 0, "On ", muted)
-  put_right(edit frame, off_end, 0, "Off ", muted)
-  if is_balancing {
-    frame.put(on_end, 0, typed_heading, muted)
-    frame.put(off_end, 0, typed_heading, muted)
-  }
-
-  frame.put(load_end - 4, 0, if is_balancing { "Load" } else { "Load to the next stop" }, muted)
-
-  (first, end) = window(stops.size, state.row, frame.rows - 2)
   for at in first..end {
-    (load, y, is_selected) = (loads[at], at - first + 1, at == state.row)
-    put_stop(edit frame, y, current.route, at, name_width, Style { bold: is_selected })
-    put_count(edit frame, on_end, y, current.count(at, :on), cell_style(state, at, :on))
-    put_count(edit frame, off_end, y, current.count(at, :off), cell_style(state, at, :off))
-    if at + 1 == stops.size { continue }
-
-    put_right(edit frame, load_end, y, "{load}", if load < 0 { bad } else { plain })
-    frame.put(load_end + 1, y, bar(load, peak, frame.columns - load_end - 1), Style {
-      color: :blue,
-    })
+    y = at - first + 1
+    put_stop(edit frame, y, current.route, at, columns.name_width, Style { bold: at == state.row })
+    put_count(edit frame, columns.on_end(), y, current.count(at, :on), cell_style(state, at, :on))
+    put_count(
+      edit frame,
+      columns.off_end(),
+      y,
+      current.count(at, :off),
+      cell_style(state, at, :off),
+    )
+    if at + 1 < loads.size { put_load(edit frame, columns.load_end(), y, loads[at], peak) }
   }
+}
 
-  totals_y = end - first + 1
-  all_stops = shorten("All {stops.size.with_noun("stop", "stops")}", name_width)
-  put_left(edit frame, name_at, totals_y, all_stops, strong)
-  put_count(edit frame, on_end, totals_y, total_on, strong)
-  put_count(edit frame, off_end, totals_y, total_off, strong)
+fn draw_totals(edit frame: Frame, columns: Columns, y: Int, stop_count: Size, totals: Totals) {
+  all_stops = shorten("All {stop_count.with_noun("stop", "stops")}", columns.name_width)
+  put_left(edit frame, columns.name_at, y, all_stops, strong)
+  put_count(edit frame, columns.on_end(), y, totals.on, strong)
+  put_count(edit frame, columns.off_end(), y, totals.off, strong)
+}
+
+// Writes a load before the column `end`, and then its bar, for which the peak fills the screen.
+fn put_load(edit frame: Frame, end: Int, y: Int, load: Int, peak: Int) {
+  put_right(edit frame, end, y, "{load}", if load < 0 { bad } else { plain })
+  bar_at = end + 1
+  frame.put(bar_at, y, bar(load, peak, frame.columns - bar_at), Style { color: :blue })
 }
 
 // Writes a count before the column `end`, and after it the typed figure if that's different.

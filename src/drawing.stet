@@ -76,6 +76,9 @@ pub fn paragraph(text: Str, columns: Size, style: Style) {
   ui.text(lines.join("\n"), style: style)
 }
 
+// Names start after the stops' numbers and a column for the split's diamond.
+pub fn name_column(route: Route) -> Size { widest([route.stops.size]) + 1 }
+
 // Writes a stop's number and name at the start of a row, with a diamond if the split is there.
 pub fn put_stop(
   edit frame: Frame,
@@ -85,10 +88,11 @@ pub fn put_stop(
   name_width: Size,
   style: Style,
 ) {
-  number_end = widest([route.stops.size])
+  name_at = name_column(route)
+  number_end = name_at - 1
   put_right(edit frame, number_end, row, "{at + 1}", muted)
   if route.split == at { frame.put(number_end, row, "◆", crossing) }
-  put_left(edit frame, number_end + 1, row, shorten(route.stops[at].name, name_width), style)
+  put_left(edit frame, name_at, row, shorten(route.stops[at].name, name_width), style)
 }
 
 // Returns the items to draw, as a first and an end, so that the selected one is near the middle.

@@ -3,8 +3,8 @@ import extra/term_ui as ui
 import extra/tui { Frame, Style }
 import ./app { App }
 import ./drawing {
-  bar, crossing, figure_style, good, muted, plain, put_left, put_right, put_stop, shorten, warning,
-  widest, window,
+  bar, crossing, figure_style, good, muted, name_column, plain, put_left, put_right, put_stop,
+  shorten, warning, widest, window,
 }
 import ./journeys { Figure, JourneyTable }
 import ./split { BrokenJourneys, Comparison, Effect, Half }
@@ -45,7 +45,7 @@ fn draw_candidates(edit frame: Frame, accepted: JourneyTable, selected: Size) {
   stops = in_use.stops
   peak = in_use.loads().max() else 0
   width = max(widest([stops.sum(stop => stop.on)]) + 2, 9)
-  name_end = widest([stops.size]) + 1 + name_width
+  name_end = name_column(in_use) + name_width
   columns: [(Effect, Str, Str); 3] = [
     (:shorter_wait, "Wait", "less"),
     (:longer_wait, "Wait", "longer"),
