@@ -120,17 +120,12 @@ fn draw_stops(edit frame: Frame, columns: Columns, state: App, first: Size, end:
   current = state.study
   loads = current.in_use().loads()
   peak = loads.max() else 0
+  (on_end, off_end) = (columns.on_end(), columns.off_end())
   for at in first..end {
     y = at - first + 1
     put_stop(edit frame, y, current.route, at, columns.name_width, Style { bold: at == state.row })
-    put_count(edit frame, columns.on_end(), y, current.count(at, :on), cell_style(state, at, :on))
-    put_count(
-      edit frame,
-      columns.off_end(),
-      y,
-      current.count(at, :off),
-      cell_style(state, at, :off),
-    )
+    put_count(edit frame, on_end, y, current.count(at, :on), cell_style(state, at, :on))
+    put_count(edit frame, off_end, y, current.count(at, :off), cell_style(state, at, :off))
     if at + 1 < loads.size { put_load(edit frame, columns.load_end(), y, loads[at], peak) }
   }
 }
