@@ -1,31 +1,7 @@
 // Types at the interface, and compares the route after each key with a plain model of it.
 import ./fixtures { invented_route, route_of }
 import ./keyboard {
-  backspace, down, end, escape, home, left, open, page_down, page_up, paste, right, shift_tab, up,
-}
-
-// Each of these is followed by Esc, so that it leaves no prompt open.
-table Step    | keys: Str | down: Int | right: Int {
-  next_screen | "\t"      | 0         | 0
-  go_up       | up        | -1        | 0
-  go_down     | down      | 1         | 0
-  go_left     | left      | 0         | -1
-  go_right    | right     | 0         | 1
-  page_back   | page_up   | -10       | 0
-  page_on     | page_down | 10        | 0
-  go_home     | home      | -999      | -999
-  go_to_end   | end       | 999       | 999
-  type_zero   | "0\r"     | 0         | 0
-  type_twelve | "12\r"    | 0         | 0
-  abandon     | "7"       | 0         | 0
-  add         | "aX\r"    | 0         | 0
-  insert      | "iY\r"    | 0         | 0
-  rename      | "rZ\r"    | 0         | 0
-  delete      | "d"       | 0         | 0
-  mark        | "m"       | 0         | 0
-  balance     | "b"       | 0         | 0
-  save        | "s"       | 0         | 0
-  undo        | "u"       | 0         | 0
+  Step, backspace, down, escape, home, open, page_down, page_up, paste, right, shift_tab, up,
 }
 
 // Surveys and the split name their stops by id, so they don't have to be moved as the real ones do.
@@ -69,6 +45,19 @@ fn Sheet.is_on_the_way(self, id: Int) -> Bool {
   @ids().find(id) is some(at) and at != 0 and at != @entries.size - 1
 }
 
+// How many rows down and columns right a step moves the selection.
+table movement(step: Step) -> (Int, Int) {
+  :go_up     => (-1, 0)
+  :go_down   => (1, 0)
+  :go_left   => (0, -1)
+  :go_right  => (0, 1)
+  :page_back => (-10, 0)
+  :page_on   => (10, 0)
+  :go_home   => (-999, -999)
+  :go_to_end => (999, 999)
+  else       => (0, 0)
+}
+
 fn Model.perform(edit self, step: Step) {
   before = @sheet
   match step {
@@ -80,7 +69,8 @@ fn Model.perform(edit self, step: Step) {
   }
 
   if step is not :undo and @sheet != before { @past.push(before) }
-  @move(step.down, step.right)
+  (rows, columns) = movement(step)
+  @move(rows, columns)
 }
 
 fn Model.move(edit self, rows: Int, columns: Int) {
@@ -110,6 +100,7 @@ fn Model.edit_counts(edit self, step: Step) {
     :insert => @add(@row, "Y")
     :rename => @sheet.entries[@row].name += "Z"
     :type_zero => @count(0)
+    :type_three => @count(3)
     :type_twelve => @count(12)
     :delete => {
       id = @sheet.entries[@row].id
@@ -142,6 +133,7 @@ fn Model.edit_surveys(edit self, step: Step) {
   ends = (@sheet.entries[@from].id, @sheet.entries[@to].id)
   match step {
     :type_zero => _ = @sheet.surveys.get_or_insert(ends, 0)
+    :type_three => _ = @sheet.surveys.get_or_insert(ends, 3)
     :type_twelve => _ = @sheet.surveys.get_or_insert(ends, 12)
     :delete => _ = @sheet.surveys.swap_remove(ends)
     else => {}

@@ -62,3 +62,30 @@ pub fn Desk.highlights(edit self) -> List<Text> {
   runs = @frame().runs()[1..].flat_map(row => row)
   runs.filter(run => run.style.reverse).map(run => "{run.text.trim()}")
 }
+
+// What a test may do at random. `abandon` leaves a prompt open, and on Journeys so do `add`,
+// `insert` and `rename`, where only their Enter counts. So a test presses Esc after each step if it
+// has to know what the next key means.
+pub table Step | keys: Str {
+  next_screen  | "\t"
+  go_up        | up
+  go_down      | down
+  go_left      | left
+  go_right     | right
+  page_back    | page_up
+  page_on      | page_down
+  go_home      | home
+  go_to_end    | end
+  type_zero    | "0\r"
+  type_three   | "3\r"
+  type_twelve  | "12\r"
+  abandon      | "7"
+  add          | "aX\r"
+  insert       | "iY\r"
+  rename       | "rZ\r"
+  delete       | "d"
+  mark         | "m"
+  balance      | "b"
+  save         | "s"
+  undo         | "u"
+}

@@ -6,29 +6,9 @@ import ./fixtures {
 }
 import ./folder { CantSave }
 import ./keyboard {
-  alt, delete, down, end, escape, home, left, open, page_down, page_up, right, shift_tab, up,
+  Step, alt, delete, down, end, escape, home, left, open, page_down, page_up, right, shift_tab, up,
 }
 import ./route { Count, Route }
-
-// Each of these leaves no prompt open, so that a test knows what the next key means.
-table Action  | keys: Str {
-  next_screen | "\t"
-  go_up       | up
-  go_down     | down
-  go_left     | left
-  go_right    | right
-  go_to_end   | end
-  type_zero   | "0\r"
-  type_three  | "3\r"
-  add         | "aX\r"
-  insert      | "iY\r"
-  rename      | "rZ\r"
-  delete      | "d"
-  mark        | "m"
-  balance     | "b"
-  save        | "s"
-  undo        | "u"
-}
 
 fn surveys_by_name(typed: Route) -> List<(Text, Text, Int)> {
   // A rename adds to the end of a name, so the first letter still says which stop it is.
@@ -38,15 +18,12 @@ fn surveys_by_name(typed: Route) -> List<(Text, Text, Int)> {
   )
 }
 
-test "no key changes a lock, apart from unlocking it or undoing" (
-  seed: u64,
-  actions: List<Action>,
-) {
+test "no key changes a lock, apart from unlocking it or undoing" (seed: u64, steps: List<Step>) {
   var desk = open(invented_route(seed, 5, 6, 25))
-  for action in actions.first_items(40) {
+  for step in steps.first_items(40) {
     locked = surveys_by_name(desk.state.study.route)
-    may_unlock = action is :undo or (action is :delete and desk.state.screen is :journeys)
-    _ = desk.press(action.keys + escape)
+    may_unlock = step is :undo or (step is :delete and desk.state.screen is :journeys)
+    _ = desk.press(step.keys + escape)
     now = surveys_by_name(desk.state.study.route)
     expect may_unlock or locked.all(survey => now.has(survey))
   }
@@ -54,14 +31,14 @@ test "no key changes a lock, apart from unlocking it or undoing" (
 
 test "an edit always changes the screen, and the mark is always named" (
   seed: u64,
-  actions: List<Action>,
+  steps: List<Step>,
 ) {
   var desk = open(invented_route(seed, 5, 6, 25))
   _ = desk.press(each("", "{down}m77\r\t\t"))
-  for action in actions.first_items(30) {
+  for step in steps.first_items(30) {
     screen_before = desk.press(escape)
     route_before = desk.state.study.route
-    screen = desk.press(action.keys)
+    screen = desk.press(step.keys)
     typed = desk.state.study.route
     expect typed == route_before or screen != screen_before
     match typed.split {
@@ -83,10 +60,10 @@ test "with one stop, Journeys and Split each say how many they need" {
   expect desk.press("\t").contains("A route needs at least three stops to be split.")
 }
 
-test "undo goes back through every edit" (seed: u64, size: u8, actions: List<Action>) {
+test "undo goes back through every edit" (seed: u64, size: u8, steps: List<Step>) {
   original = invented_route(seed, size % 6, 6, 25)
   var desk = open(original)
-  for action in actions.first_items(30) { _ = desk.press(action.keys + escape) }
+  for step in steps.first_items(30) { _ = desk.press(step.keys + escape) }
   expect desk.press("u".repeat(31)).contains("nothing to undo")
   expect desk.state.study.route == original
 }
@@ -99,14 +76,9 @@ test "undo brings back a deleted stop and its table, which have to be saved" {
   expect desk.press("u\t").contains("~7") and desk.state.saving is :due
 }
 
-test "every screen can be drawn at any size" (
-  columns: u8,
-  rows: u8,
-  size: u8,
-  actions: List<Action>,
-) {
+test "every screen can be drawn at any size" (columns: u8, rows: u8, size: u8, steps: List<Step>) {
   var desk = open(invented_route(1, size % 30, 900, 10), (Int(columns), Int(rows)))
-  for action in actions.first_items(10) { _ = desk.press(action.keys) }
+  for step in steps.first_items(10) { _ = desk.press(step.keys) }
   _ = desk.press(escape)
   for _ in Screen.all { expect desk.press("\t") succeeds }
 }
@@ -389,11 +361,11 @@ test "a conflict mentions b, which balances the counts on any screen, and can be
 test "whatever is typed with balancing on, there's a table, and the screen says so" (
   seed: u64,
   size: u8,
-  actions: List<Action>,
+  steps: List<Step>,
 ) {
   var desk = open(with_balancing(invented_route(seed, size % 6, 6, 25)))
-  for action in actions.first_items(30) {
-    screen = desk.press(action.keys + escape)
+  for step in steps.first_items(30) {
+    screen = desk.press(step.keys + escape)
     is_on = desk.state.study.route.is_balancing
     expect screen.contains("Balancing is on") == is_on
     expect if is_on { desk.state.study.outcome is :estimated(_) } else { not screen.contains("*") }
