@@ -1,23 +1,10 @@
 // What each edit changes, and what it leaves alone.
 import ./fixtures { invented_route, route_of }
 import ./keyboard { Step, backspace, down, home, open, right }
-import ./model { Ending, Input, Line, check_against_model }
+import ./model { Input, Line, check_against_model }
 
 test "each key changes just what it should" (seed: u64, size: u8, steps: List<Step>) {
   check_against_model(invented_route(seed, size % 14, 20, 10), steps.map(step => Input.keys(step)))
-}
-
-test "each key that ends a number enters it and moves as it should, whatever is typed around it" (
-  seed: u64,
-  size: u8,
-  rounds: List<(Step, Ending)>,
-) {
-  set_time_limit(120s)
-  inputs = rounds.flat_map(((step, ending)) => [Input.keys(step), Input.twelve(ending)])
-  check_against_model(
-    invented_route(seed, size % 14, 20, 10),
-    [Input.keys(each(:go_home, :next_screen))] + inputs,
-  )
 }
 
 test "each paste changes just what it should, whatever is typed around it" (
@@ -64,19 +51,8 @@ test "renaming a stop keeps its counts, its locks and its mark" {
     and renamed.split == 1
 }
 
-test "a stop can't be renamed to nothing" {
-  var desk = open(route_of([(7, 0), (0, 7)]))
-  expect desk.press("r{backspace} \r").contains("A stop needs a name.")
-  expect desk.state.study.route == route_of([(7, 0), (0, 7)])
-}
-
 test "loading the example leaves balancing on" {
   var desk = open(Route.new())
   screen = desk.press("be")
   expect screen.contains("AIIMS") and screen.contains("Balancing is on, and changed nothing.")
-}
-
-test "b is just a letter in a stop's name" {
-  var desk = open(Route.new())
-  expect desk.press("aQutub\r").contains("1 Qutub") and not desk.state.study.route.is_balancing
 }

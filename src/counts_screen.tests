@@ -4,31 +4,8 @@ import ./fixtures {
   invented_route, miscounted_route, plain_route, route_of, short_exit_counts, too_large_counts,
   unsettled_counts, with_balancing,
 }
-import ./keyboard { backspace, delete, down, end, escape, open, right }
+import ./keyboard { delete, down, end, open, right }
 import ./route { Route }
-
-test "a sheet of counts is typed straight through" {
-  var desk = open(Route.new())
-  expect desk.press("").contains("Press a to add")
-  screen = desk.press("aA\r10\r0\raB\r5\r4\raC\r0\r11\r")
-  expect desk.state.study.route == route_of([(10, 0), (5, 4), (0, 11)])
-  expect screen.contains("2 B 5 4 11 █") and screen.contains("All 3 stops 15 15")
-}
-
-test "a count that isn't a whole number in range is refused, and can be corrected" {
-  var desk = open(route_of([(7, 0), (0, 7)]))
-  typed = each("12.5", "1,200", "\r-3", "1000000000", "99999999999999999999999", "\r")
-  expect desk.press("{typed}\r").contains("Type a whole number")
-  expect desk.state.study.route == route_of([(7, 0), (0, 7)])
-  expect not desk.press("{backspace.repeat(30)}999999999\r").contains("Type a whole number")
-  expect desk.state.study.route.stops[0].on == 999_999_999
-}
-
-test "a minus sign or a decimal point at the start of a count isn't dropped" {
-  var desk = open(route_of([(7, 0), (0, 7)]))
-  _ = desk.press(each("-3\r", ".5\r"))
-  expect desk.state.study.route == route_of([(7, 0), (0, 7)])
-}
 
 test "stops are inserted, renamed and deleted" {
   var desk = open(route_of([(7, 0), (0, 7)]))
@@ -45,14 +22,6 @@ test "d deletes a stop, but the Delete key doesn't" {
   screen = desk.press("d").replace("\n", " ")
   expect screen.contains("Deleted AIIMS. Press u to undo.")
   expect screen.contains("50 got off at Mehrauli (stop 3), but the bus arrived with 40.")
-}
-
-test "a stop needs a name, and Esc leaves things as they were" {
-  var desk = open(route_of([(7, 0), (0, 7)]))
-  expect desk.press("a \u{a0}\r").contains("A stop needs a name.")
-  _ = desk.press(escape)
-  _ = desk.press("{right}55{escape}")
-  expect desk.state.study.route == route_of([(7, 0), (0, 7)]) and desk.state.prompt is none
 }
 
 test "a long route scrolls to the selection" {

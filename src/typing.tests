@@ -1,9 +1,11 @@
-// Types numbers at the interface as one would in a spreadsheet, with other keys than Enter after
-// them.
-import ./fixtures { plain_counts, plain_route, route_of }
+// Typing at a prompt: what's taken or refused, and the keys that end a number.
+import ./fixtures { invented_route, plain_counts, plain_route, route_of }
 import ./keyboard {
-  ctrl_up, down, escape, open, page_down, page_up, paste, right, shift_down, shift_tab, up,
+  Step, backspace, ctrl_up, down, escape, open, page_down, page_up, paste, right, shift_down,
+  shift_tab, up,
 }
+import ./model { Ending, Input, check_against_model }
+import ./route { Count, Route }
 
 test "each prompt says which stop or journey it's about" {
   var desk = open(plain_route())
@@ -99,4 +101,75 @@ test "a moving key does nothing while a name is being typed" {
   var desk = open(route_of(plain_counts)), unmoved = open(route_of(plain_counts))
   expect desk.press(keys + each(moving_keys)) == unmoved.press(keys)
   expect desk.press("3\r") == unmoved.press("3\r")
+}
+
+test "a sheet of counts is typed straight through" {
+  var desk = open(Route.new())
+  expect desk.press("").contains("Press a to add")
+  screen = desk.press("aA\r10\r0\raB\r5\r4\raC\r0\r11\r")
+  expect desk.state.study.route == route_of([(10, 0), (5, 4), (0, 11)])
+  expect screen.contains("2 B 5 4 11 █") and screen.contains("All 3 stops 15 15")
+}
+
+test "a count that isn't a whole number in range is refused, and can be corrected" {
+  var desk = open(route_of([(7, 0), (0, 7)]))
+  typed = each("12.5", "1,200", "\r-3", "1000000000", "99999999999999999999999", "\r")
+  expect desk.press("{typed}\r").contains("Type a whole number")
+  expect desk.state.study.route == route_of([(7, 0), (0, 7)])
+  expect not desk.press("{backspace.repeat(30)}999999999\r").contains("Type a whole number")
+  expect desk.state.study.route.stops[0].on == 999_999_999
+}
+
+test "a minus sign or a decimal point at the start of a count isn't dropped" {
+  var desk = open(route_of([(7, 0), (0, 7)]))
+  _ = desk.press(each("-3\r", ".5\r"))
+  expect desk.state.study.route == route_of([(7, 0), (0, 7)])
+}
+
+test "a count or a survey is taken just when what was typed is a whole number" {
+  (screen_keys, opening) = (each("", "\t"), each("", "\r"))
+  answer = each("", "-", ".", ",") + each("", "0", "31") + each("", ".", ",") + each("", "5")
+  original = route_of([(7, 0), (0, 7)])
+  var desk = open(original)
+  screen = desk.press("{screen_keys}{opening}{answer}\r")
+  typed = desk.state.study.route
+  if answer.parse_digits(10) is some(riders) {
+    entered = if screen_keys.is_empty() { [typed.stops[0].on] } else { typed.surveys.values() }
+
+    expect entered == [Count(riders)]
+  } else {
+    expect typed == original and (answer.is_empty() or screen.contains("Type a whole number"))
+  }
+}
+
+test "each key that ends a number enters it and moves as it should, whatever is typed around it" (
+  seed: u64,
+  size: u8,
+  rounds: List<(Step, Ending)>,
+) {
+  set_time_limit(120s)
+  inputs = rounds.flat_map(((step, ending)) => [Input.keys(step), Input.twelve(ending)])
+  check_against_model(
+    invented_route(seed, size % 14, 20, 10),
+    [Input.keys(each(:go_home, :next_screen))] + inputs,
+  )
+}
+
+test "a stop needs a name, and Esc leaves things as they were" {
+  var desk = open(route_of([(7, 0), (0, 7)]))
+  expect desk.press("a \u{a0}\r").contains("A stop needs a name.")
+  _ = desk.press(escape)
+  _ = desk.press("{right}55{escape}")
+  expect desk.state.study.route == route_of([(7, 0), (0, 7)]) and desk.state.prompt is none
+}
+
+test "a stop can't be renamed to nothing" {
+  var desk = open(route_of([(7, 0), (0, 7)]))
+  expect desk.press("r{backspace} \r").contains("A stop needs a name.")
+  expect desk.state.study.route == route_of([(7, 0), (0, 7)])
+}
+
+test "b is just a letter in a stop's name" {
+  var desk = open(Route.new())
+  expect desk.press("aQutub\r").contains("1 Qutub") and not desk.state.study.route.is_balancing
 }

@@ -180,22 +180,6 @@ test "a screen with room for its messages shows each of them, whatever is above 
   }
 }
 
-test "a count or a survey is taken just when what was typed is a whole number" {
-  (screen_keys, opening) = (each("", "\t"), each("", "\r"))
-  answer = each("", "-", ".", ",") + each("", "0", "31") + each("", ".", ",") + each("", "5")
-  original = route_of([(7, 0), (0, 7)])
-  var desk = open(original)
-  screen = desk.press("{screen_keys}{opening}{answer}\r")
-  typed = desk.state.study.route
-  if answer.parse_digits(10) is some(riders) {
-    entered = if screen_keys.is_empty() { [typed.stops[0].on] } else { typed.surveys.values() }
-
-    expect entered == [Count(riders)]
-  } else {
-    expect typed == original and (answer.is_empty() or screen.contains("Type a whole number"))
-  }
-}
-
 test "a count that's being typed is shown in full on a narrow screen" {
   var desk = open(route_of([(7, 0), (0, 7)]), (each(16..60), 24))
   expect desk.press("\t987654321").contains(" 987654321")
