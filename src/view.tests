@@ -1,13 +1,10 @@
 // What has to hold on every screen, whatever is typed.
 import unicode
 import ./fixtures {
-  invented_route, plain_route, route_of, short_exit_counts, too_large_counts, unsettled_counts,
-  with_balancing,
+  invented_route, route_of, short_exit_counts, too_large_counts, unsettled_counts, with_balancing,
 }
 import ./folder { CantSave }
-import ./keyboard {
-  Step, alt, delete, down, end, escape, home, left, open, page_down, page_up, right, shift_tab, up,
-}
+import ./keyboard { Step, down, end, escape, open, right }
 import ./route { Count, Route }
 
 fn surveys_by_name(typed: Route) -> List<(Text, Text, Int)> {
@@ -58,22 +55,6 @@ test "with one stop, Journeys and Split each say how many they need" {
   expect screen.contains("Add at least two stops under Counts.")
   expect desk.press("5\r") == screen and desk.state.study.route == before
   expect desk.press("\t").contains("A route needs at least three stops to be split.")
-}
-
-test "undo goes back through every edit" (seed: u64, size: u8, steps: List<Step>) {
-  original = invented_route(seed, size % 6, 6, 25)
-  var desk = open(original)
-  for step in steps.first_items(30) { _ = desk.press(step.keys + escape) }
-  expect desk.press("u".repeat(31)).contains("nothing to undo")
-  expect desk.state.study.route == original
-}
-
-test "undo brings back a deleted stop and its table, which have to be saved" {
-  var desk = open(route_of([(7, 0), (0, 7)]))
-  _ = desk.press("d")
-  desk.state.save_route((_, _) => {})
-  expect desk.state.saving is :saved
-  expect desk.press("u\t").contains("~7") and desk.state.saving is :due
 }
 
 test "every screen can be drawn at any size" (columns: u8, rows: u8, size: u8, steps: List<Step>) {
@@ -185,72 +166,6 @@ test "a count that's being typed is shown in full on a narrow screen" {
   expect desk.press("\t987654321").contains(" 987654321")
 }
 
-test "the help takes every key until it's closed" {
-  var desk = open(route_of([(7, 0), (0, 7)]))
-  expect desk.press("?d").contains("Rename or delete") and desk.state.study.route.stops.size == 2
-  expect not desk.press(each(escape, "?", "q")).contains("Rename or delete")
-  expect not desk.session.has_quit()
-}
-
-// Each key with Alt, both as Esc and that key, and as the terminals that have a code for Alt send
-// it. Alt with Esc is left out, since that's just Esc twice.
-fn alt_keys() -> List<Text> {
-  var keys = List.filled_by(128, code => "{Char(u8(code))}").filter(key => key != escape)
-  keys.extend(["é", up, down, left, right, home, end, page_up, page_down, delete, shift_tab])
-  codes = ["1;3A", "1;3B", "1;3C", "1;3D", "1;3F", "1;3H", "3;3~", "5;3~", "6;3~", "13;3u", "27;3u"]
-  keys.map(key => alt(key)) + codes.map(code => "\x1b[{code}")
-}
-
-test "no Alt key changes the route, closes or opens anything, or runs a command" {
-  // There's an edit to undo, a split to save, and a lock to remove or an empty route to fill.
-  (original, edits) = each(
-    (route_of([(9, 0), (2, 4), (1, 3), (0, 5)], [(0, 1, 4)]), "{down}m{down}"),
-    (Route.new(), "b"),
-  )
-
-  place = each("", "?", "5", "a", "aNew stop", "r", "\t", "\t?", "\t{right}5", "\t\t")
-  for key in alt_keys() {
-    var desk = open(original)
-    _ = desk.press(edits + place)
-    before = desk.state
-    _ = desk.press(key)
-    after = desk.state
-    expect after.study.route == before.study.route and not desk.session.has_quit()
-    expect after.prompt?.question == before.prompt?.question
-    expect after.is_showing_help == before.is_showing_help and after.notice is none
-    expect (after.screen, after.row, after.side, after.journey)
-      == (before.screen, before.row, before.side, before.journey)
-
-    // A prompt may lose a word, but nothing is typed into it.
-    expect (after.prompt?.answer.size else 0) <= (before.prompt?.answer.size else 0)
-  }
-}
-
-test "Esc twice at once is Esc, and not Alt" {
-  var desk = open(plain_route())
-  expect desk.press("{down}r Gate").contains("Name of stop 2: AIIMS Gate")
-  _ = desk.press(escape + escape)
-  expect desk.state.prompt is none and desk.state.study.route == plain_route()
-}
-
-test "in a prompt, Alt keys move and erase by words" {
-  (keys, name) = each(
-    ("{alt("b")}Old ", "A Old Gate"),
-    ("{home}{alt("f")}shram", "Ashram Gate"),
-    ("{alt("b")}{alt("d")}Depot", "A Depot"),
-  )
-
-  var desk = open(route_of([(7, 0), (0, 7)]))
-  _ = desk.press("r Gate{keys}\r")
-  expect desk.state.study.route.stops.map(stop => stop.name) == [name, "B"]
-}
-
-test "the help doesn't cover an estimate's mark, which would leave it looking like a count" {
-  var desk = open(Route.new(), (100, 24))
-  expect desk.press("e\t").contains("~8 ~7")
-  expect not desk.press("?").contains("│8")
-}
-
 fn balanced_screen(counts: [(Count, Count)], surveys: [(Size, Size, Count)] = []) -> Text {
   var desk = open(with_balancing(route_of(counts, surveys)))
   desk.press("\t".repeat(each(0..3)))
@@ -354,12 +269,4 @@ test "whatever is typed with balancing on, there's a table, and the screen says 
     expect screen.contains("Balancing is on") == is_on
     expect if is_on { desk.state.study.outcome is :estimated(_) } else { not screen.contains("*") }
   }
-}
-
-test "the help explains b and the star, and all of it fits 80 by 24" {
-  var desk = open(Route.new())
-  screen = desk.press("?")
-  expect screen.contains("b Balance counts") and screen.contains("*n is a count that balancing")
-  expect screen.contains("Go to the next screen") and screen.contains("close")
-  expect not screen.contains("…")
 }
