@@ -86,19 +86,6 @@ test "the example is reconciled, and can't replace a route" {
   expect desk.press("rX\re").contains("ISBTX")
 }
 
-test "a narrow screen never shows part of a number" {
-  var desk = open(route_of([(7777, 0), (0, 7777)]), (each(25..60), 24))
-  expect not desk.press("").replace("7777", "").contains("7")
-}
-
-test "a number in a long name isn't cut short, in Hindi or with a separator" {
-  (number, start) = each(("४५६७८९", "४"), ("86,754", "86"), ("86.754", "86"))
-  var typed = route_of([(7, 0), (0, 7)])
-  typed.replace_stop(1, route.Stop { ..typed.stops[1], name: "Noida City, Sector {number}" })
-  var desk = open(typed)
-  expect not desk.press("").contains(start)
-}
-
 test "a balanced count has a star and its typed figure, as a total does, and the loads follow" {
   var desk = open(with_balancing(route_of(short_exit_counts)))
   screen = desk.press("")

@@ -1,4 +1,5 @@
 // Drives the interface with no terminal, for the tests of every screen.
+import unicode
 import extra/term_ui as ui
 import extra/tui { Frame }
 import ./app { App }
@@ -55,6 +56,23 @@ pub fn word_at(line: Str, column: Size) -> Text {
   start = chars[..=column].find_last_where(char => char == ' ').map(at => at + 1) else 0
   end_at = chars[column..].find(' ').map(at => column + at) else chars.size
   chars[min(start, end_at)..end_at].map(char => "{char}").join("")
+}
+
+// Returns each number in any script, with its separators and the sign or the mark that's before it.
+pub fn numbers_in(screen: Str) -> List<Text> {
+  var numbers = List<Text>(), number = ""
+  chars = "{screen} ".char_list()
+  for at, char in chars {
+    is_in_number = unicode.is_digit(char) or (char is ',' | '.' and unicode.is_digit(chars[at + 1]))
+    if not is_in_number {
+      if number.char_list().any(each => unicode.is_digit(each)) { numbers.push(number) }
+      number = ""
+    }
+
+    if is_in_number or char is '~' | '[' | '-' | '*' | '(' { number.push_char(char) }
+  }
+
+  numbers
 }
 
 // Returns the text of each run of cells that's in reverse video, apart from the screen's title.
