@@ -1,7 +1,10 @@
 // Pastes sheets at the interface. In these, → stands for a tab and " / " for the end of a line.
 import ./app { App }
-import ./fixtures { plain_names, plain_route, route_of, short_exit_counts, with_names }
-import ./keyboard { Desk, ctrl_u, down, end, escape, home, open, paste, right, shift_tab }
+import ./fixtures {
+  invented_route, plain_names, plain_route, route_of, short_exit_counts, with_names,
+}
+import ./keyboard { Desk, Step, ctrl_u, down, end, escape, home, open, paste, right, shift_tab }
+import ./model { Input, Line, check_against_model }
 import ./route { Count, Journey, Route, Stop }
 
 const plain_sheet = "Ashram→50→0 / AIIMS→30→20 / Saket→20→30 / Mehrauli→0→50"
@@ -266,4 +269,36 @@ test "the welcome and the help mention pasting, and fit 80 by 24" {
   expect help.contains("Paste Replace the stops with a spreadsheet's name, On and Off")
   expect help.contains("Go to the next screen") and help.contains("close")
   expect not welcome.contains("…") and not help.contains("…")
+}
+
+test "each paste changes just what it should, whatever is typed around it" (
+  seed: u64,
+  size: u8,
+  rounds: List<(List<Step>, List<Line>)>,
+) {
+  var inputs = List<Input>()
+  for (steps, lines) in rounds {
+    inputs.extend(steps.first_items(6).map(step => Input.keys(step)))
+    inputs.push(:paste(lines.first_items(10)))
+  }
+
+  check_against_model(invented_route(seed, size % 4, 20, 30), inputs)
+}
+
+// The bits of `code` say which lines are named A, and which B.
+fn lines_of_two_names(size: Size, code: Size) -> List<Line> {
+  List.filled_by(size, at => Line { letter: code / 2.pow(at) % 2, on: u8(at), off: 1 })
+}
+
+test "every short sheet of two names moves a lock and the split as it should, or is refused" {
+  var original = Route.new()
+  original.replace_stops(["A", "B", "A", "B"].map(name => Stop { name })[..])
+  from = each(0..3)
+  original.lock(Journey { from, to: each(from + 1..4) }, 1)
+  original.mark_split(each(1, 2))
+  size = each(1..=5)
+  check_against_model(original, [
+    :paste(lines_of_two_names(size, each(0..2.pow(size)))),
+    :keys(:undo),
+  ])
 }

@@ -1,5 +1,5 @@
 import ./estimate
-import ./fixtures { busy_start_route, invented_route }
+import ./fixtures { busy_start_route, invented_route, route_of, short_exit_counts, with_balancing }
 import ./folder { CantSave }
 import ./keyboard { down, open, up }
 import ./route { Route }
@@ -134,4 +134,11 @@ test "on a short screen, the comparison doesn't hide that saving failed" {
 test "on a short screen, the comparison leaves the selected stop in sight" {
   var desk = open(busy_start_route(), (80, each(10..=24)))
   expect desk.press("\t\t{down}m{down}").contains("3 C 105 5 25") and desk.highlights() == ["C"]
+}
+
+test "the split follows the balanced counts" {
+  var desk = open(with_balancing(route_of(short_exit_counts)))
+  screen = desk.press("\t\t{down}m")
+  expect screen.contains("30 of 100 riders would change buses")
+  expect screen.contains("Today The whole route 100 60")
 }
