@@ -7,7 +7,7 @@ import server/scenarios {
 import ./fixtures { plain_counts, route_of, short_exit_counts, with_balancing, with_names }
 import ./keyboard { alt, ctrl_c, down, end, escape, left, paste, right }
 import ./report
-import ./route { Count, Route }
+import ./route { Route }
 import ./study { Study }
 
 const route_path = "534/route.json"
