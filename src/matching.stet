@@ -48,6 +48,7 @@ pub fn match_stops(before: [Stop], after: [Stop]) -> List<Place> {
   claim if has_same_names(before, after) {
     every at in 0..result.size { result[at] == :found(at) }
   } by {
+    // Each name has been seen as often in both lists, by this stop and in all.
     prove every at in 0..before.size { is_same_stop(before, at, after, at) } by {
       same_stops.same_names_count_alike(before, after, at, before[at].name)
       same_stops.same_names_count_alike(before, after, after.size, before[at].name)
