@@ -5,7 +5,7 @@ import server/scenarios {
   write_file,
 }
 import ./fixtures { plain_counts, route_of, short_exit_counts, with_balancing, with_names }
-import ./keyboard { alt, ctrl_c, down, end, escape, left, paste, right }
+import ./keyboard { alt, ctrl_c, down, end, escape, left, paste, right, up }
 import ./report
 import ./route { Route }
 import ./study { Study }
@@ -54,6 +54,26 @@ test "a new route is saved as it's typed, and is there after a kill" with scenar
     press(second, "\t", "[5]")
     second.type_text("q")
     expect second.wait_for_exit(1s) == 0
+  })
+}
+
+test "the README's example goes from counts to a saved comparison" with scenarios {
+  scenarios.run(main, autostart: false, () => {
+    program = start()
+    stops = "aAshram\r50\r0\raAIIMS\r30\r20\raSaket\r20\r30\raMehrauli\r0\r50\r"
+    press(program, stops, "All 4 stops")
+    press(program, "\t{right}12\r", "1 Ashram          50   ~20   [12]  ~18")
+    press(program, "\t{up}{up}m", "Split at AIIMS")
+    program.type_text("sq")
+    expect program.wait_for_exit(1s) == 0
+    saved = read_file("534/comparison-1.csv") else panic("it's missing")
+    expect saved.replace("\r\n", "\n").contains("""
+      Outcome,Who,Riders,Peak load,Buses
+      Today,The whole route,100,60
+      Lose,Within Ashram (stop 1) to AIIMS (stop 2),20,50,12% fewer
+      Gain,Within AIIMS (stop 2) to Mehrauli (stop 4),50,60,6% more
+      Lose,Must change buses,30
+      """)
   })
 }
 
