@@ -21,7 +21,7 @@
 - Counts and locks that conflict are kept and saved. With balancing off, one conflict is reported at a time, with a mention of `b`, and until it's mended there are no estimates and no comparison. Loads still come from the counts, and may be negative.
 - A table is "accepted" once the program has checked it. There's no step where the planner approves one.
 - Estimates are rounded as near as the counts allow. That may put a rider on a journey that scaling puts at almost 0.
-- Scaling that hasn't settled stops after a fixed amount of work, or after 200 rounds if those take longer. Both the screen and the CSV file then call its estimates rough.
+- Scaling that hasn't settled stops within a second or two, or after 200 rounds if those take longer. Both the screen and the CSV file then call its estimates rough.
 - A tiny change in a half's buses reads "under 1%". A half that nobody rides reads "100% fewer", and one that's nearly empty reads "over 99% fewer".
 
 ### Keys and screens
