@@ -15,6 +15,14 @@ test "stops are inserted, renamed and deleted" {
   expect desk.press("ddd").contains("Press a to add")
 }
 
+test "a name that's too long for its column is still kept whole as it grows" {
+  var desk = open(plain_route())
+  name = "Ashram" + "Z".repeat(25)
+  expect desk.press("rZ\r".repeat(25)).contains("1 {name[..23]}… 50 ")
+  expect desk.state.study.route.stops[0].name == name
+  expect desk.press("r").contains("Name of stop 1: {name}")
+}
+
 test "d deletes a stop, but the Delete key doesn't" {
   var desk = open(plain_route())
   _ = desk.press(down + delete)

@@ -3,7 +3,7 @@ import ./fixtures { invented_route }
 import ./keyboard { Step, down, escape, open }
 import ./route { Route }
 
-test "an edit always changes the screen, and the mark is always named" (
+test "an edit changes the screen unless it's out of sight, and the mark is always named" (
   seed: u64,
   steps: List<Step>,
 ) {
@@ -14,7 +14,12 @@ test "an edit always changes the screen, and the mark is always named" (
     route_before = desk.state.study.route
     screen = desk.press(step.keys)
     typed = desk.state.study.route
-    expect typed == route_before or screen != screen_before
+
+    // A rename adds to the end of a name, which is out of sight once that's over 24 columns long.
+    is_out_of_sight = step is :rename
+      and typed != route_before
+      and route_before.stops[desk.state.row].name.size > 24
+    expect typed == route_before or screen != screen_before or is_out_of_sight
     match typed.split {
       some(at) => {
         expect screen.contains("Split at {typed.stops[at].name} (stop {at + 1})")
